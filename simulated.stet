@@ -1,0 +1,99 @@
+// A flash chip in memory. It counts the work that it does, and panics if a caller breaks one of
+// the rules of flash, where a real chip would silently corrupt its data.
+
+pub module
+
+import ./flash { Address, Flash, Geometry, erased_byte }
+
+// What a chip has done since it was made. A copy isn't counted as a program too.
+pub data Work { programs: Int = 0, copies: Int = 0, erasures: Int = 0 }
+
+type Block { next_page: Size = 0, erasures: Int = 0 }
+
+pub type SimulatedFlash {
+  shape: Geometry,
+  pub readonly work: Work = Work {},
+  blocks: List<Block>,
+  programmed: List<Bool>,  // This has an item for each page.
+  bytes: List<u8>,         // Only the bytes of programmed pages mean anything.
+}
+
+// Makes a chip on which every page is erased.
+pub fn SimulatedFlash.new(geometry: Geometry) -> SimulatedFlash {
+  page_count = geometry.blocks * geometry.pages_per_block
+  SimulatedFlash {
+    shape: geometry,
+    blocks: List.filled(geometry.blocks, Block {}),
+    programmed: List.filled(page_count, false),
+    bytes: List.filled(page_count * geometry.page_size, u8(0)),
+  }
+}
+
+// How many times a block has been erased.
+pub fn SimulatedFlash.wear(self, block: Size) -> Int { @blocks[block].erasures }
+
+pub SimulatedFlash is Flash {
+  fn geometry(self) -> Geometry { @shape }
+
+  fn read(self, address: Address, edit buffer: [u8]) {
+    index = @page_index(address)
+    size = @shape.page_size
+    if buffer.size != size { panic("a buffer isn't one page long") }
+
+    if @programmed[index] {
+      buffer.copy_from(@bytes[index * size..(index + 1) * size])
+    } else {
+      buffer.fill(erased_byte)
+    }
+  }
+
+  fn is_programmed(self, address: Address) -> Bool { @programmed[@page_index(address)] }
+
+  fn program(edit self, address: Address, contents: [u8]) {
+    size = @shape.page_size
+    if contents.size != size { panic("a page's contents aren't one page long") }
+
+    index = @use_page(address)
+    @bytes[index * size..(index + 1) * size].copy_from(contents)
+    @work.programs += 1
+  }
+
+  fn copy_page(edit self, source: Address, target: Address) {
+    source_index = @page_index(source)
+    if not @programmed[source_index] { panic("an erased page was copied") }
+
+    target_index = @use_page(target)
+    size = @shape.page_size
+    @bytes.copy_items(source_index * size, target_index * size, size)
+    @work.copies += 1
+  }
+
+  fn erase(edit self, block: Size) {
+    first = @page_index(Address { block, page: 0 })
+    @programmed[first..first + @shape.pages_per_block].fill(false)
+    @blocks[block].next_page = 0
+    @blocks[block].erasures += 1
+    @work.erasures += 1
+  }
+}
+
+// Marks a page as programmed, if the rules allow that, and returns its index.
+fn SimulatedFlash.use_page(edit self, address: Address) -> Size {
+  index = @page_index(address)
+  if @programmed[index] { panic("a page was programmed twice between erasures") }
+
+  edit block = @blocks[address.block]
+  if address.page < block.next_page { panic("a block's pages were programmed out of order") }
+
+  block.next_page = address.page + 1
+  @programmed[index] = true
+  index
+}
+
+fn SimulatedFlash.page_index(self, address: Address) -> Size {
+  if address.block >= @shape.blocks or address.page >= @shape.pages_per_block {
+    panic("an address is outside the chip")
+  }
+
+  address.block * @shape.pages_per_block + address.page
+}
