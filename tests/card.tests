@@ -1,0 +1,60 @@
+// A mapping on a simulated chip, for tests. Each write stores a number that no other write does.
+
+import ../flash { Flash, Geometry }
+import ../hybridflash { Mapping, Report }
+import ../simulated { SimulatedFlash, Work }
+
+pub const sector_size = 4
+
+// What a sector holds if it has never been written.
+const erased: u32 = 0xffff_ffff
+
+pub type Card<blocks, pages, logs> {
+  pub chip: SimulatedFlash,
+  pub mapping: Mapping<blocks, pages, logs>,
+  latest: List<u32>,  // What each sector should hold.
+  writes: u32 = 0,
+}
+
+pub fn Card.new<blocks, pages, logs>() -> Card<blocks, pages, logs> {
+  geometry = Geometry { blocks: blocks + logs + 1, pages_per_block: pages, page_size: sector_size }
+  var chip = SimulatedFlash(geometry)
+  mapping = with Flash = edit chip { Mapping<blocks, pages, logs>.format() }
+  Card { chip, mapping, latest: List.filled(blocks * pages, erased) }
+}
+
+// Writes a sector, and expects the report to match the work that the chip really did.
+pub fn Card.write<blocks, pages, logs>(edit self, sector: Int) -> Report {
+  @writes += 1
+  @latest[sector] = @writes
+
+  before = @chip.work
+  report = with Flash = edit @chip { @mapping.write(sector, @writes.le_bytes()) }
+  expect @chip.work == Work {
+    programs: before.programs + 1,
+    copies: before.copies + report.copies,
+    erasures: before.erasures + report.erasures,
+  }
+
+  report
+}
+
+// Writes sectors that shouldn't cause a merge.
+pub fn Card.absorb<blocks, pages, logs>(edit self, sectors: [Int]) {
+  for sector in sectors { expect @write(sector) == Report {} }
+}
+
+// Writes every sector of a blank card, so that each later write is an overwrite.
+pub fn Card.fill<blocks, pages, logs>(edit self) {
+  for sector in 0..blocks * pages { expect @write(sector) == Report {} }
+}
+
+pub fn Card.reads_back<blocks, pages, logs>(edit self) -> Bool {
+  var buffer = [u8(0); sector_size]
+  for sector, latest in @latest {
+    with Flash = edit @chip { @mapping.read(sector, edit buffer) }
+    if buffer.le32(0) != latest { return false }
+  }
+
+  true
+}

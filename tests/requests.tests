@@ -1,0 +1,66 @@
+// Formatting, reading and writing, and the requests that are refused.
+
+import ../flash { Flash, Geometry }
+import ../hybridflash { Mapping, WrongChip }
+import ../simulated { SimulatedFlash }
+import ./card { Card, sector_size }
+
+fn chip_of(blocks: Size, pages_per_block: Size) -> SimulatedFlash {
+  SimulatedFlash(Geometry { blocks, pages_per_block, page_size: 2 })
+}
+
+test "a chip that doesn't fit is refused before it's erased" {
+  var chip = each(chip_of(6, 4), chip_of(7, 3), chip_of(7, 8))
+  with Flash = edit chip {
+    expect Mapping<4, 4, 2>.format() fails WrongChip { blocks_needed: 7, pages_needed: 4 }
+  }
+
+  expect chip.work.erasures == 0
+}
+
+test "formatting blanks a used card, and leaves the chip's other blocks alone" {
+  var chip = chip_of(8, 4), buffer = [u8(0); 2]
+  with Flash = edit chip {
+    for _ in 0..2 {
+      var mapping = Mapping<4, 4, 2>.format()
+      expect mapping.sector_count() == 16 and mapping.sector_size == 2
+      mapping.read(5, edit buffer)
+      expect buffer == [0xff, 0xff]
+      for _ in 0..20 { _ = mapping.write(5, [1, 2]) }
+    }
+  }
+
+  expect chip.wear(7) == 0
+}
+
+test "a sector outside the card is refused" {
+  var card = Card<4, 4, 2>.new(), buffer = [u8(7); sector_size]
+  sector = each(-1, 16, 1 << 32, Int.min_value(), Int.max_value())
+  with Flash = edit card.chip {
+    expect card.mapping.write(sector, buffer) fails :no_such_sector(_)
+    expect card.mapping.read(sector, edit buffer) fails :no_such_sector(_)
+  }
+
+  expect buffer == [7, 7, 7, 7] and card.reads_back()
+}
+
+test "a write of the wrong size is refused before it causes a merge" {
+  var card = Card<4, 4, 1>.new(), buffer = List.filled(each(0, 3, 5), u8(7))
+  card.absorb([1, 1, 1, 1, 1])
+  before = card.chip.work
+  with Flash = edit card.chip {
+    expect card.mapping.write(1, buffer) fails :wrong_size(_)
+    expect card.mapping.read(1, edit buffer) fails :wrong_size(_)
+  }
+
+  expect card.chip.work == before and card.reads_back()
+}
+
+test "a sector of erased bytes is a write like any other" with Flash = chip_of(4, 4) {
+  var mapping = Mapping<2, 4, 1>.format(), buffer = [u8(0); 2]
+  _ = mapping.write(1, [1, 2])
+  _ = mapping.write(1, [0xff, 0xff])
+  for _ in 0..20 { _ = mapping.write(2, [3, 4]) }
+  mapping.read(1, edit buffer)
+  expect buffer == [0xff, 0xff]
+}
