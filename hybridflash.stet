@@ -15,8 +15,10 @@ import ./flash { Address, Flash }
 import ./log_block { LogBlock }
 
 // How a log was merged.
+// - promoted: it had a whole block in order, and became that block's home.
+// - completed: it had the start of a block in order, and the rest was copied in after that.
 // - gathered: each block that had a sector in it was copied to a fresh block.
-pub type Merge = gathered
+pub type Merge = promoted | completed | gathered
 
 // The work that a write caused, apart from programming its own page.
 pub data Report { merge: Merge? = none, copies: Int = 0, erasures: Int = 0 }
@@ -100,20 +102,22 @@ pub fn Mapping.write<blocks, pages, logs>(edit self, sector: Int, contents: [u8]
     fails Refusal uses Flash {
   @check_request(sector, contents.size)
 
+  ordered_log = @ordered_log_reaching(sector)
+
   // Nothing at or after this position has been written, so the page at home can be programmed.
-  if sector % pages >= @logical_blocks[sector / pages].extent {
+  if ordered_log is none and sector % pages >= @logical_blocks[sector / pages].extent {
     Flash.program(@home_address(sector), contents)
     @count_first_write(sector)
     return Report {}
   }
 
-  var report = Report {}
-  log = @log_blocks.find_where(each_log => not each_log.is_full()) else {
-    cheapest = @cheapest_log()
-    report = @merge(cheapest)
-    cheapest
+  if (ordered_log else @log_with_room(sector)) is some(log) {
+    @append(log, sector, contents)
+    return if @log_blocks[log].can_be_promoted() { @merge(log) } else { Report {} }
   }
 
+  log = @cheapest_log()
+  report = @merge(log)
   @append(log, sector, contents)
   report
 }
@@ -140,6 +144,26 @@ fn Mapping.find_in_logs<blocks, pages, logs>(self, sector: Size) -> (Size, Size)
   }
 
   none
+}
+
+// Returns the ordered log of a sector's block, if the sector is its next one or is already in it.
+// The first keeps the log in order. The second opens it to any sector, as it can't be promoted now.
+fn Mapping.ordered_log_reaching<blocks, pages, logs>(self, sector: Size) -> Size? {
+  block = sector / pages
+  if not @logged.has(block) { return none }
+  @log_blocks.find_where(log => log.ordered_block() == block and sector % pages <= log.size)
+}
+
+// Returns a log for any other sector, or none if one has to be merged first. An ordered log is
+// never offered, since it's kept for the rest of its block.
+fn Mapping.log_with_room<blocks, pages, logs>(self, sector: Size) -> Size? {
+  empty = @log_blocks.find_where(log => log.is_empty())
+  shared_log = @log_blocks.find_where(log => log.is_shared_with_room())
+  if sector % pages != 0 { return shared_log else empty }
+
+  // A block's first sector may begin a rewrite of the whole block, which is worth a merge. But if
+  // it's in a log already, it's more likely to be a header that's rewritten all the time.
+  if empty is none and @find_in_logs(sector) is not none { shared_log } else { empty }
 }
 
 fn Mapping.count_first_write<blocks, pages, logs>(edit self, sector: Size) {
@@ -174,6 +198,10 @@ fn Mapping.cheapest_log<blocks, pages, logs>(self) -> Size {
 // How many pages would be copied if a log were merged now.
 fn Mapping.copies_needed<blocks, pages, logs>(self, log: Size) -> Int {
   log_block = @log_blocks[log]
+  if log_block.ordered_block() is some(block) {
+    return Int(@logical_blocks[block].written) - log_block.size
+  }
+
   var counted = BlockSet<blocks>.new(), copies = 0
   for page in 0..pages {
     sector = log_block.sector_at(page) else continue
@@ -185,13 +213,21 @@ fn Mapping.copies_needed<blocks, pages, logs>(self, log: Size) -> Int {
   copies
 }
 
-// Empties a log.
+// Empties a log in the cheapest way that it allows.
 fn Mapping.merge<blocks, pages, logs>(edit self, log: Size) -> Report {
+  block = @log_blocks[log].ordered_block() else return @gather(log)
+  var report = Report { merge: if @log_blocks[log].is_full() { :promoted } else { :completed } }
+  old_home = @move_block(block, @log_blocks[log].home, @log_blocks[log].size, edit report)
+  @log_blocks[log] = LogBlock<pages>.new(old_home)
+  report
+}
+
+fn Mapping.gather<blocks, pages, logs>(edit self, log: Size) -> Report {
   var report = Report { merge: :gathered }
   for page in 0..pages {
     // Moving a block supersedes its other pages in this log, so no block is moved twice.
     sector = @log_blocks[log].sector_at(page) else continue
-    @spare = @move_block(sector / pages, @spare, edit report)
+    @spare = @move_block(sector / pages, @spare, 0, edit report)
   }
 
   home = @log_blocks[log].home
@@ -200,12 +236,13 @@ fn Mapping.merge<blocks, pages, logs>(edit self, log: Size) -> Report {
   report
 }
 
-// Copies the latest write of each of a block's sectors to a new home, wherever they are now.
-// Returns the old home, which has been erased.
+// Copies the latest write of each of a block's sectors to a new home, which already has those
+// before `first_missing`. Returns the old home, which has been erased.
 fn Mapping.move_block<blocks, pages, logs>(
   edit self,
   block: Size,
   new_home: u16,
+  first_missing: Size,
   edit report: Report,
 ) -> u16 {
   // One pass over the logs finds all of the block's sectors.
@@ -220,7 +257,7 @@ fn Mapping.move_block<blocks, pages, logs>(
   }
 
   LogicalBlock { home: old_home, extent, .. } = @logical_blocks[block]
-  for page in 0..Int(extent) {
+  for page in first_missing..Int(extent) {
     at_home = Address { block: old_home, page }
     if newer[page] is none and not Flash.is_programmed(at_home) { continue }
     Flash.copy_page(newer[page] else at_home, Address { block: new_home, page })

@@ -21,6 +21,13 @@ pub fn LogBlock.is_empty<pages>(self) -> Bool { @size == 0 }
 
 pub fn LogBlock.is_full<pages>(self) -> Bool { @size >= pages }
 
+pub fn LogBlock.can_be_promoted<pages>(self) -> Bool { @is_in_order and @is_full() }
+
+// Whether it's been started, has no order left to spoil, and isn't full.
+pub fn LogBlock.is_shared_with_room<pages>(self) -> Bool {
+  not (@is_empty() or @is_in_order or @is_full())
+}
+
 // Returns the logical block whose first sectors this log holds in order, if it holds nothing else.
 pub fn LogBlock.ordered_block<pages>(self) -> Size? {
   require pages > 0

@@ -10,6 +10,10 @@ fn full_card() -> Card<4, 4, 2> {
   card
 }
 
+const promoted = Report { merge: :promoted, copies: 0, erasures: 1 }
+
+fn completed(copies: Int) -> Report { Report { merge: :completed, copies, erasures: 1 } }
+
 fn gathered(copies: Int, erasures: Int) -> Report { Report { merge: :gathered, copies, erasures } }
 
 test "the logs absorb overwrites of any blocks until they're full" {
@@ -52,5 +56,78 @@ test "sectors that were never written aren't copied or counted" {
   // Sector 5 was skipped, so even its first write needs a log.
   card.absorb([1, 2, 1, 2, 7, 11, 5, 5])
   expect card.write(3) == gathered(copies: 3, erasures: 3)
+  expect card.reads_back()
+}
+
+test "a log that's filled in order is promoted at once, without a copy" {
+  var card = full_card()
+  card.absorb([4, 5, 6])
+  expect card.write(7) == promoted
+  expect card.reads_back()
+}
+
+test "two blocks can be rewritten in order at the same time" {
+  var card = full_card()
+  card.absorb([4, 8, 5, 9, 6, 10])
+  expect card.write(7) == promoted and card.write(11) == promoted
+  expect card.reads_back()
+}
+
+test "scattered writes don't spoil a log that's in order" {
+  var card = full_card()
+  card.absorb([7, 4, 13, 5, 7, 6, 2])
+  expect card.write(7) == promoted
+  expect card.reads_back()
+}
+
+test "a rewrite stays in its log when it passes the end of what was written" {
+  var card = Card<4, 4, 2>.new()
+  card.absorb([4, 4, 5, 6])
+  expect card.write(7) == promoted
+  expect card.reads_back()
+}
+
+test "a log that has the start of a block is completed, with sectors from home and other logs" {
+  var card = full_card()
+  card.absorb([4, 5, 7, 9, 9, 9])
+  expect card.write(1) == completed(copies: 2)
+  expect card.reads_back()
+}
+
+test "the ordered log that's furthest along is completed first" {
+  var card = full_card()
+  card.absorb([4, 8, 9, 10])
+  expect card.write(13) == completed(copies: 1)
+  expect card.reads_back()
+}
+
+test "gathering a sparse block can be cheaper than completing a full one" {
+  var card = Card<4, 4, 2>.new()
+  card.absorb([0, 1, 2, 3, 7, 0, 7, 7, 7, 7])
+  expect card.write(7) == gathered(copies: 1, erasures: 2)
+  expect card.reads_back()
+}
+
+test "a log that repeats a sector is never promoted" {
+  var card = full_card()
+  card.absorb([4, 5, 4, 7, 1, 9, 13, 2])
+  expect card.write(3) == gathered(copies: 4, erasures: 2)
+  expect card.reads_back()
+}
+
+test "a block's first sector gets a log of its own, even if that takes a merge" {
+  var card = full_card()
+  card.absorb([1, 5, 9, 10, 13])
+  expect card.write(4) == gathered(copies: 4, erasures: 2)
+  card.absorb([5, 6])
+  expect card.write(7) == promoted
+  expect card.reads_back()
+}
+
+test "a first sector that's rewritten all the time is never copied" {
+  var card = full_card()
+  before = card.chip.work
+  for _ in 0..400 { _ = card.write(0) }
+  expect card.chip.work.copies == 0 and card.chip.work.erasures - before.erasures <= 100
   expect card.reads_back()
 }
