@@ -1,0 +1,42 @@
+// Each write has to report what the plain version does, and each sector has to read back. The chip
+// stops any of these tests if a page is programmed twice.
+
+import ../hybridflash { Merge }
+import ./card { Card }
+import ./plain { Plain }
+import ./traffic { mixed_traffic }
+
+// Returns the kinds of merge that the writes caused.
+fn compare<blocks, pages, logs>(traffic: [Int], read_interval: Int) -> Set<Merge> {
+  var card = Card<blocks, pages, logs>.new(), plain = Plain(pages, logs), merges = Set<Merge>()
+  for step, sector in traffic {
+    report = card.write(sector)
+    expect report == plain.write(sector)
+    if report.merge is some(merge) { merges.add(merge) }
+    if step % read_interval == 0 { expect card.reads_back() }
+  }
+
+  expect card.reads_back()
+  merges
+}
+
+test "small cards agree with the plain version" (seed: Int) {
+  _ = compare<1, 2, 1>(mixed_traffic(seed, 1, 2, 30), 1)
+  _ = compare<3, 3, 1>(mixed_traffic(seed, 3, 3, 100), 1)
+  _ = compare<2, 4, 5>(mixed_traffic(seed, 2, 4, 100), 1)
+  _ = compare<9, 4, 3>(mixed_traffic(seed, 9, 4, 200), 1)
+}
+
+test "a larger card agrees through every kind of merge" {
+  expect compare<40, 8, 4>(mixed_traffic(each(0..4), 40, 8, 4000), 50).size == Merge.all.size
+}
+
+test "blocks of the most pages agree with the plain version" {
+  twice_in_order = List.filled_by(6 * 255, step => step % (3 * 255))
+  expect compare<3, 255, 2>(twice_in_order + mixed_traffic(1, 3, 255, 1500), 500).has(:promoted)
+}
+
+test "a card of the most blocks works at its far end" {
+  far_end = mixed_traffic(1, 5, 2, 300).map(sector => 2 * 65_533 - 1 - sector)
+  expect compare<65_533, 2, 2>(far_end, 1000).has(:gathered)
+}

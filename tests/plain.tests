@@ -1,0 +1,83 @@
+// A slow, plain version of the mapping, written from SPEC.md and NOTES.md. It has no chip, and
+// keeps no counts or flags: it works out each answer from a list of the writes in each log.
+
+import ../hybridflash { Report }
+
+type Page { sector: Int, is_latest: Bool = true }
+
+pub type Plain { pages: Int, logs: List<List<Page>>, written: Set<Int> = Set() }
+
+pub fn Plain.new(pages: Int, logs: Size) -> Plain { Plain { pages, logs: List.filled(logs, []) } }
+
+pub fn Plain.write(edit self, sector: Int) -> Report {
+  block = sector / @pages
+  position = sector % @pages
+  fits_at_home = not @sectors_of(block)[position..].any(later => @written.has(later))
+  own_log = @logs.find_where(log => @block_in_order(log) == block and position <= log.size)
+  if own_log is none and fits_at_home {
+    @written.add(sector)
+    return Report {}
+  }
+
+  var report = Report {}
+  chosen = own_log else @other_log(sector) else {
+    cheapest = @logs.find_min_by(log => @report_for(log).copies) else panic("there's a log")
+    report = @merge(cheapest)
+    cheapest
+  }
+
+  @supersede(other => other == sector)
+  @logs[chosen].push(Page { sector })
+  @written.add(sector)
+  if @report_for(@logs[chosen]).merge == :promoted { @merge(chosen) } else { report }
+}
+
+fn Plain.other_log(self, sector: Int) -> Size? {
+  empty = @logs.find_where(log => log.is_empty())
+  open = @logs.find_where(log => 0 < log.size < @pages and @block_in_order(log) is none)
+  is_logged = @logs.any(log => log.has(Page { sector }))
+  if sector % @pages != 0 { open else empty } else if is_logged { empty else open } else { empty }
+}
+
+fn Plain.sectors_of(self, block: Int) -> List<Int> {
+  List.filled_by(@pages, position => block * @pages + position)
+}
+
+fn Plain.block_in_order(self, log: [Page]) -> Int? {
+  block = (try log.first()).sector / @pages
+  in_order = log.map(page => page.sector) == @sectors_of(block)[..log.size]
+  if in_order { block } else { none }
+}
+
+fn Plain.blocks_in(self, log: [Page]) -> Set<Int> {
+  Set.of(log.filter(page => page.is_latest).map(page => page.sector / @pages))
+}
+
+fn Plain.report_for(self, log: [Page]) -> Report {
+  blocks = @blocks_in(log)
+  to_move =
+    blocks.keys().flat_map(block => @sectors_of(block)).filter(sector => @written.has(sector))
+  if @block_in_order(log) is none {
+    return Report { merge: :gathered, copies: to_move.size, erasures: blocks.size + 1 }
+  }
+
+  copies = to_move.count(sector => not log.has(Page { sector }))
+  Report { merge: if log.size == @pages { :promoted } else { :completed }, copies, erasures: 1 }
+}
+
+fn Plain.merge(edit self, chosen: Size) -> Report {
+  report = @report_for(@logs[chosen])
+  blocks = @blocks_in(@logs[chosen])
+  pages = @pages
+  @supersede(sector => blocks.has(sector / pages))
+  @logs[chosen].clear()
+  report
+}
+
+fn Plain.supersede(edit self, is_stale: fn(Int) -> Bool) {
+  for edit log in @logs {
+    for edit page in log {
+      if is_stale(page.sector) { page.is_latest = false }
+    }
+  }
+}
