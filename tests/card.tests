@@ -7,13 +7,13 @@ import ../simulated { SimulatedFlash, Work }
 pub const sector_size = 4
 
 // What a sector holds if it has never been written.
-const erased: u32 = 0xffff_ffff
+pub const erased: u32 = 0xffff_ffff
 
 pub type Card<blocks, pages, logs> {
   pub chip: SimulatedFlash,
   pub mapping: Mapping<blocks, pages, logs>,
-  latest: List<u32>,  // What each sector should hold.
-  writes: u32 = 0,
+  pub readonly latest: List<u32>,        // What each sector should hold.
+  pub readonly history: List<Int> = [],  // The sector of each write, by the number that it stored.
 }
 
 pub fn Card.new<blocks, pages, logs>() -> Card<blocks, pages, logs> {
@@ -25,11 +25,12 @@ pub fn Card.new<blocks, pages, logs>() -> Card<blocks, pages, logs> {
 
 // Writes a sector, and expects the report to match the work that the chip really did.
 pub fn Card.write<blocks, pages, logs>(edit self, sector: Int) -> Report {
-  @writes += 1
-  @latest[sector] = @writes
+  number = u32(@history.size)
+  @history.push(sector)
+  @latest[sector] = number
 
   before = @chip.work
-  report = with Flash = edit @chip { @mapping.write(sector, @writes.le_bytes()) }
+  report = with Flash = edit @chip { @mapping.write(sector, number.le_bytes()) }
   expect @chip.work == Work {
     programs: before.programs + 1,
     copies: before.copies + report.copies,

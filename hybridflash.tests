@@ -1,0 +1,115 @@
+// An audit of each merge against SPEC.md. The plain version knows where writes are meant to go, so
+// it could share a mistake in that design. The audit only asks the mapping which blocks are logs,
+// and learns the rest from what's on the chip.
+
+import ./tests/card { Card, erased }
+import ./tests/traffic { mixed_traffic }
+
+// The numbers that are stored in a block's pages, up to the first page that's erased.
+fn numbers_in<blocks, pages, logs>(edit card: Card<blocks, pages, logs>, block: Size) -> List<u32> {
+  var numbers = List<u32>(), buffer = [u8(0); 4]
+  for page in 0..pages {
+    with Flash = edit card.chip { Flash.read(Address { block, page }, edit buffer) }
+    if buffer.load_le32(0) == erased { break }
+    numbers.push(buffer.load_le32(0))
+  }
+
+  numbers
+}
+
+fn starts_a_block_in_order(sectors: [Int], pages: Int) -> Bool {
+  sectors.size > 0
+    and sectors[0] % pages == 0
+    and sectors == List.filled_by(sectors.size, page => sectors[0] + page)
+}
+
+// What the audit knows of a log.
+data Sighting { home: Size, wear: Int, sectors: List<Int>, fewest_copies: Int }
+
+// Tries each way of merging a log. A write is only its concern if it's still the sector's latest,
+// and no merge has copied it to the sector's home.
+fn inspect<blocks, pages, logs>(edit card: Card<blocks, pages, logs>, log: Size) -> Sighting {
+  home = card.mapping.log_blocks[log].home
+  numbers = numbers_in(edit card, home)
+  sectors = numbers.map(number => card.history[number])
+
+  var to_gather = Set<Int>(), buffer = [u8(0); 4]
+  for page, sector in sectors {
+    with Flash = edit card.chip { Flash.read(card.mapping.home_address(sector), edit buffer) }
+    if numbers[page] == card.latest[sector] and numbers[page] != buffer.load_le32(0) {
+      to_gather.add(sector / pages)
+    }
+  }
+
+  var fewest_copies = 0
+  for block in to_gather {
+    fewest_copies += written_in(card.latest, block * pages, pages)
+  }
+
+  if starts_a_block_in_order(sectors, pages) {
+    to_complete = written_in(card.latest, sectors[0] + sectors.size, pages - sectors.size)
+    fewest_copies = min(fewest_copies, to_complete)
+  }
+
+  Sighting { home, wear: card.chip.wear(home), sectors, fewest_copies }
+}
+
+fn written_in(latest: [u32], first: Int, count: Int) -> Int {
+  latest[first..first + count].count(number => number != erased)
+}
+
+fn audit<blocks, pages, logs>(edit card: Card<blocks, pages, logs>, traffic: [Int]) {
+  for sector in traffic {
+    var before = List<Sighting>()
+    for log in 0..logs { before.push(inspect(edit card, log)) }
+
+    report = card.write(sector)
+    expect card.reads_back()
+
+    // A log has been merged if its block was erased, or isn't a log any more.
+    merged = before.filter(
+      log => card.chip.wear(log.home) > log.wear
+        or card.mapping.log_blocks.all(now => now.home != log.home)
+    )
+    expect merged.size == Int(report.merge is not none)
+
+    if report.merge == :promoted {
+      filled = merged[0].sectors + [sector]
+      expect report.copies == 0 and filled.size == pages and starts_a_block_in_order(filled, pages)
+    } else if merged is [chosen] {
+      expect report.copies == chosen.fewest_copies
+      expect before.all(log => log.fewest_copies >= report.copies and log.sectors.size > 0)
+    }
+
+    // No log that's been filled in perfect order is left to be merged some other way.
+    for log in 0..logs {
+      sectors = inspect(edit card, log).sectors
+      expect sectors.size < pages or not starts_a_block_in_order(sectors, pages)
+    }
+  }
+}
+
+fn audit_every_sequence<blocks, pages, logs>(setup: [Int], length: Int) {
+  sectors = blocks * pages
+  for code in 0..sectors.pow(length) {
+    var card = Card<blocks, pages, logs>.new()
+    for sector in setup { _ = card.write(sector) }
+    audit(edit card, List.filled_by(length, step => code / sectors.pow(step) % sectors))
+  }
+}
+
+test "every 7 writes to the smallest blank card with a choice of logs" {
+  set_time_limit(120s)
+  audit_every_sequence<2, 2, 2>([], 7)
+}
+
+test "every 6 writes to a card that's full, or has gaps" {
+  set_time_limit(120s)
+  audit_every_sequence<2, 3, 2>(each([0, 1, 2, 3, 4, 5][..], [2, 3, 5][..]), 6)
+}
+
+test "mixed traffic passes the audit" (seed: Int) {
+  var few_logs = Card<9, 4, 2>.new(), many_logs = Card<6, 5, 5>.new()
+  audit(edit few_logs, mixed_traffic(seed, 9, 4, 200))
+  audit(edit many_logs, mixed_traffic(seed, 6, 5, 200))
+}
