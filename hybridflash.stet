@@ -23,6 +23,14 @@ pub type Merge = promoted | completed | gathered
 // The work that a write caused, apart from programming its own page.
 pub data Report { merge: Merge? = none, copies: Int = 0, erasures: Int = 0 }
 
+Report is Shown {
+  fn text(self) -> Text {
+    merge = @merge else return "no merge"
+    copies = @copies.with_noun("copy", "copies")
+    "{merge.name} a log: {copies}, {@erasures.with_noun("erasure", "erasures")}"
+  }
+}
+
 pub type Refusal = no_such_sector(Int) | wrong_size(Size)
 
 Refusal is Shown {
