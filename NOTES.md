@@ -17,6 +17,6 @@
 - A write goes straight to its block's home if nothing at or after its position has been written, unless it continues an ordered log. Any other write needs a log, since a block's pages are programmed in rising order.
 - A log that holds the start of a block in order is kept for that block. If one of its sectors is written again, that write goes to the same log, which any block may then share.
 - An ordered log is promoted by the write that fills it. Any other merge waits until a write finds no log that it may use, so a write causes at most one merge.
-- An overwrite of a block's first sector starts a new log, and causes a merge if none is empty. But if none is empty and that sector is already in a log, it's treated as any scattered write.
+- An overwrite of a block's first sector starts a new log, and causes a merge if none is empty. But if none is empty and that sector is already in a log, it goes to a shared log with room, or else to a log that has only one page.
 - If several logs need equally few copies, the first of them is merged.
 - A sector that has never been written is never copied.

@@ -162,8 +162,8 @@ fn Mapping.ordered_log_reaching<blocks, pages, logs>(self, sector: Size) -> Size
   @log_blocks.find_where(log => log.ordered_block() == block and sector % pages <= log.size)
 }
 
-// Returns a log for any other sector, or none if one has to be merged first. An ordered log is
-// never offered, since it's kept for the rest of its block.
+// Returns a log for any other sector, or none if one has to be merged first. An ordered log is kept
+// for the rest of its block.
 fn Mapping.log_with_room<blocks, pages, logs>(self, sector: Size) -> Size? {
   empty = @log_blocks.find_where(log => log.is_empty())
   shared_log = @log_blocks.find_where(log => log.is_shared_with_room())
@@ -171,7 +171,11 @@ fn Mapping.log_with_room<blocks, pages, logs>(self, sector: Size) -> Size? {
 
   // A block's first sector may begin a rewrite of the whole block, which is worth a merge. But if
   // it's in a log already, it's more likely to be a header that's rewritten all the time.
-  if empty is none and @find_in_logs(sector) is not none { shared_log } else { empty }
+  if empty is not none or @find_in_logs(sector) is none { return empty }
+
+  // A header that starts a log looks like a rewrite. If the next couldn't join it, each would take
+  // a log of its own.
+  shared_log else @log_blocks.find_where(log => log.size == 1)
 }
 
 fn Mapping.count_first_write<blocks, pages, logs>(edit self, sector: Size) {

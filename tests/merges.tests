@@ -131,3 +131,16 @@ test "a first sector that's rewritten all the time is never copied" {
   expect card.chip.work.copies == 0 and card.chip.work.erasures - before.erasures <= 100
   expect card.reads_back()
 }
+
+test "hot first sectors share the logs, even if there are more of them than logs" {
+  var card = Card<12, 32, 3>.new()
+  card.fill()
+
+  // Each is taken for the start of a rewrite until it's written again while it's still in a log.
+  for step in 0..20 * 12 { _ = card.write(step % 12 * 32) }
+
+  settled = card.chip.work
+  for step in 0..100 * 12 { _ = card.write(step % 12 * 32) }
+  expect card.chip.work.copies == settled.copies
+  expect card.reads_back()
+}

@@ -36,7 +36,9 @@ fn Plain.other_log(self, sector: Int) -> Size? {
   empty = @logs.find_where(log => log.is_empty())
   open = @logs.find_where(log => 0 < log.size < @pages and @block_in_order(log) is none)
   is_logged = @logs.any(log => log.has(Page { sector }))
-  if sector % @pages != 0 { open else empty } else if is_logged { empty else open } else { empty }
+  just_begun = @logs.find_where(log => log.size == 1)
+  if sector % @pages != 0 { return open else empty }
+  if is_logged { empty else open else just_begun } else { empty }
 }
 
 fn Plain.sectors_of(self, block: Int) -> List<Int> {
