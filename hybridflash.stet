@@ -260,6 +260,7 @@ fn Mapping.move_block<blocks, pages, logs>(
   // One pass over the logs finds all of the block's sectors.
   var newer: [Address?; pages] = [none; pages]
   for edit log_block in @log_blocks {
+    if not log_block.has_block(block) { continue }
     for page in 0..pages {
       if log_block.sector_at(page) is some(sector) and sector / pages == block {
         newer[sector % pages] = Address { block: log_block.home, page }

@@ -41,7 +41,20 @@ pub fn LogBlock.sector_at<pages>(self, page: Size) -> Size? {
 }
 
 // Returns the page that has a sector's latest write, if it's in this log.
-pub fn LogBlock.find<pages>(self, sector: Size) -> Size? { @sectors.find(u32(sector)) }
+pub fn LogBlock.find<pages>(self, sector: Size) -> Size? {
+  if @is_empty() { none } else { @sectors.find(u32(sector)) }
+}
+
+// Whether it has the latest write of any sector of a block. It has no branches, so that it's far
+// quicker than looking at each page.
+pub fn LogBlock.has_block<pages>(self, block: Size) -> Bool {
+  first = u32(block * pages)
+
+  // A sector before the block wraps around to a large number.
+  var nearest = no_sector
+  for sector in @sectors { nearest = min(nearest, sector -% first) }
+  nearest < pages
+}
 
 // Records a sector in the next page, and returns that page.
 pub fn LogBlock.append<pages>(edit self, sector: Size) -> Size {

@@ -20,6 +20,7 @@ test "a log finds each sector in the page that it was appended to" {
   log = log_of([7, 0, 12])
   expect log.find(7) == 0 and log.find(0) == 1 and log.find(12) == 2 and log.find(1) is none
   expect log.sector_at(2) == 12 and log.sector_at(3) is none
+  expect log.has_block(0) and log.has_block(1) and not log.has_block(2) and log.has_block(3)
   expect not log.is_empty() and not log.is_full()
 }
 
