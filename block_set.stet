@@ -4,10 +4,22 @@ pub type BlockSet<blocks> { bits: [u8; (blocks + 7) / 8] }
 
 pub fn BlockSet.new<blocks>() -> BlockSet<blocks> { BlockSet { bits: [0; (blocks + 7) / 8] } }
 
-pub fn BlockSet.has<blocks>(self, block: Size) -> Bool { (@bits[block / 8] & mask(block)) != 0 }
+pub fn BlockSet.has<blocks>(self, block: Size) -> Bool {
+  require block < blocks
 
-pub fn BlockSet.add<blocks>(edit self, block: Size) { @bits[block / 8] |= mask(block) }
+  (@bits[block / 8] & mask(block)) != 0
+}
 
-pub fn BlockSet.remove<blocks>(edit self, block: Size) { @bits[block / 8] &= ~mask(block) }
+pub fn BlockSet.add<blocks>(edit self, block: Size) {
+  require block < blocks
+
+  @bits[block / 8] |= mask(block)
+}
+
+pub fn BlockSet.remove<blocks>(edit self, block: Size) {
+  require block < blocks
+
+  @bits[block / 8] &= ~mask(block)
+}
 
 fn mask(block: Size) -> u8 { u8(1) << (block % 8) }

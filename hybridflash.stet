@@ -64,7 +64,7 @@ pub unique type Mapping<blocks, pages, logs> {
   log_blocks: [LogBlock<pages>; logs],
   logged: BlockSet<blocks>,  // The blocks that have a sector in a log. Others need no search.
   spare: u16,                // A block that's erased.
-}
+} where blocks >= 1 and pages >= 2 and logs >= 1
 
 // Erases the first `blocks + logs + 1` blocks of the chip, and returns the map of a blank card.
 pub fn Mapping.format<blocks, pages, logs>() -> Mapping<blocks, pages, logs> fails WrongChip

@@ -37,6 +37,8 @@ pub fn LogBlock.ordered_block<pages>(self) -> Size? {
 
 // Returns the sector whose latest write is in a page, if there's one.
 pub fn LogBlock.sector_at<pages>(self, page: Size) -> Size? {
+  require page < pages
+
   if @sectors[page] == no_sector { none } else { Int(@sectors[page]) }
 }
 
@@ -75,6 +77,8 @@ pub fn LogBlock.append<pages>(edit self, sector: Size) -> Size {
 // Records that a page's sector has a newer copy. The log is then out of order, since promoting it
 // would bring the old copy back.
 pub fn LogBlock.supersede<pages>(edit self, page: Size) {
+  require page < pages
+
   @sectors[page] = no_sector
   @is_in_order = false
 }
