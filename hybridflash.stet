@@ -50,17 +50,17 @@ WrongChip is Shown {
   }
 }
 
-type LogicalBlock {
+type LogicalBlock<pages> {
   home: u16,
   extent: u8 = 0,   // One more than the highest position that has ever been written.
   written: u8 = 0,  // How many of its sectors have ever been written.
-}
+} where extent <= pages
 
 // The map of a card that offers `blocks` blocks of `pages` sectors, and has `logs` log blocks. It's
 // unique because two copies of it would program the same pages.
 pub unique type Mapping<blocks, pages, logs> {
   pub readonly sector_size: Size,
-  logical_blocks: [LogicalBlock; blocks],
+  logical_blocks: [LogicalBlock<pages>; blocks],
   log_blocks: [LogBlock<pages>; logs],
   logged: BlockSet<blocks>,  // The blocks that have a sector in a log. Others need no search.
   spare: u16,                // A block that's erased.
@@ -82,7 +82,7 @@ pub fn Mapping.format<blocks, pages, logs>() -> Mapping<blocks, pages, logs> fai
 
   var mapping = Mapping {
     sector_size: geometry.page_size,
-    logical_blocks: [LogicalBlock { home: 0 }; blocks],
+    logical_blocks: [LogicalBlock<pages> { home: 0 }; blocks],
     log_blocks: [LogBlock<pages>.new(0); logs],
     logged: BlockSet<blocks>.new(),
     spare: u16(blocks + logs),
@@ -101,6 +101,10 @@ pub fn Mapping.sector_count<blocks, pages, logs>(self) -> Int { blocks * pages }
 // Fills a buffer with a sector's latest write, or with 0xff if it has never been written.
 pub fn Mapping.read<blocks, pages, logs>(self, sector: Int, edit buffer: [u8]) fails Refusal
     uses Flash {
+  claim succeeds == (0 <= sector < blocks * pages and buffer.size == @sector_size)
+  claim if fails { buffer == old buffer }
+  claim terminates
+
   @check_request(sector, buffer.size)
   Flash.read(@locate(sector), edit buffer)
 }
@@ -108,6 +112,17 @@ pub fn Mapping.read<blocks, pages, logs>(self, sector: Int, edit buffer: [u8]) f
 // Stores a sector, and reports the merge that this caused, if there was one.
 pub fn Mapping.write<blocks, pages, logs>(edit self, sector: Int, contents: [u8]) -> Report
     fails Refusal uses Flash {
+  claim succeeds == (0 <= sector < blocks * pages and contents.size == old @sector_size)
+
+  // The report has all that the chip was asked to do, and a refusal changes nothing.
+  claim Flash.program.calls.size == if succeeds { 1 } else { 0 }
+  claim Flash.copy_page.calls.size == if succeeds { result.copies } else { 0 }
+  claim Flash.erase.calls.size == if succeeds { result.erasures } else { 0 }
+  claim if fails { identical(self, old self) }
+
+  claim if succeeds and result.merge == :promoted { result.copies == 0 and result.erasures == 1 }
+  claim terminates
+
   @check_request(sector, contents.size)
 
   ordered_log = @ordered_log_reaching(sector)
@@ -198,6 +213,8 @@ fn Mapping.append<blocks, pages, logs>(edit self, log: Size, sector: Size, conte
 
 // Returns the first of the logs that need the fewest copies.
 fn Mapping.cheapest_log<blocks, pages, logs>(self) -> Size {
+  claim every log in 0..logs { @copies_needed(result) <= @copies_needed(log) }
+
   var cheapest: Size = 0, fewest = @copies_needed(0)
   for log in 1..logs {
     copies = @copies_needed(log)
@@ -227,6 +244,9 @@ fn Mapping.copies_needed<blocks, pages, logs>(self, log: Size) -> Int {
 
 // Empties a log in the cheapest way that it allows.
 fn Mapping.merge<blocks, pages, logs>(edit self, log: Size) -> Report {
+  claim Flash.copy_page.calls.size == result.copies and Flash.erase.calls.size == result.erasures
+  claim if result.merge == :promoted { result.copies == 0 and result.erasures == 1 }
+
   block = @log_blocks[log].ordered_block() else return @gather(log)
   var report = Report { merge: if @log_blocks[log].is_full() { :promoted } else { :completed } }
   old_home = @move_block(block, @log_blocks[log].home, @log_blocks[log].size, edit report)
@@ -235,8 +255,14 @@ fn Mapping.merge<blocks, pages, logs>(edit self, log: Size) -> Report {
 }
 
 fn Mapping.gather<blocks, pages, logs>(edit self, log: Size) -> Report {
+  claim Flash.copy_page.calls.size == result.copies and Flash.erase.calls.size == result.erasures
+  claim result.merge == :gathered
+
   var report = Report { merge: :gathered }
   for page in 0..pages {
+    invariant Flash.copy_page.calls.size == report.copies
+    invariant Flash.erase.calls.size == report.erasures
+
     // Moving a block supersedes its other pages in this log, so no block is moved twice.
     sector = @log_blocks[log].sector_at(page) else continue
     @spare = @move_block(sector / pages, @spare, 0, edit report)
@@ -257,6 +283,10 @@ fn Mapping.move_block<blocks, pages, logs>(
   first_missing: Size,
   edit report: Report,
 ) -> u16 {
+  claim report.copies == old report.copies + Flash.copy_page.calls.size
+  claim report.erasures == old report.erasures + 1 and Flash.erase.calls.size == 1
+  claim if first_missing >= pages { Flash.copy_page.calls.size == 0 }
+
   // One pass over the logs finds all of the block's sectors.
   var newer: [Address?; pages] = [none; pages]
   for edit log_block in @log_blocks {
@@ -271,6 +301,8 @@ fn Mapping.move_block<blocks, pages, logs>(
 
   LogicalBlock { home: old_home, extent, .. } = @logical_blocks[block]
   for page in first_missing..Int(extent) {
+    invariant report.copies == old report.copies + Flash.copy_page.calls.size
+
     at_home = Address { block: old_home, page }
     if newer[page] is none and not Flash.is_programmed(at_home) { continue }
     Flash.copy_page(newer[page] else at_home, Address { block: new_home, page })
