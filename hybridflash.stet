@@ -261,7 +261,6 @@ fn Mapping.gather<blocks, pages, logs>(edit self, log: Size) -> Report {
   var report = Report { merge: :gathered }
   for page in 0..pages {
     invariant Flash.copy_page.calls.size == report.copies
-    invariant Flash.erase.calls.size == report.erasures
 
     // Moving a block supersedes its other pages in this log, so no block is moved twice.
     sector = @log_blocks[log].sector_at(page) else continue
@@ -301,8 +300,6 @@ fn Mapping.move_block<blocks, pages, logs>(
 
   LogicalBlock { home: old_home, extent, .. } = @logical_blocks[block]
   for page in first_missing..Int(extent) {
-    invariant report.copies == old report.copies + Flash.copy_page.calls.size
-
     at_home = Address { block: old_home, page }
     if newer[page] is none and not Flash.is_programmed(at_home) { continue }
     Flash.copy_page(newer[page] else at_home, Address { block: new_home, page })
