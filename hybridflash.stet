@@ -254,6 +254,9 @@ fn Mapping.merge<blocks, pages, logs>(edit self, log: Size) -> Report {
   report
 }
 
+// Moves each block that has a sector in a log to the spare, whose role its old home then takes.
+// None of those blocks has an ordered log that this would spoil, since that log would have been
+// cheaper.
 fn Mapping.gather<blocks, pages, logs>(edit self, log: Size) -> Report {
   claim Flash.copy_page.calls.size == result.copies and Flash.erase.calls.size == result.erasures
   claim result.merge == :gathered
