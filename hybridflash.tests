@@ -2,6 +2,7 @@
 // it could share a mistake in that design. The audit only asks the mapping which blocks are logs,
 // and learns the rest from what's on the chip.
 
+import ./flash { Address }
 import ./tests/card { Card, erased }
 import ./tests/traffic { mixed_traffic }
 
@@ -29,13 +30,16 @@ data Sighting { home: Size, wear: Int, sectors: List<Int>, fewest_copies: Int }
 // Tries each way of merging a log. A write is only its concern if it's still the sector's latest,
 // and no merge has copied it to the sector's home.
 fn inspect<blocks, pages, logs>(edit card: Card<blocks, pages, logs>, log: Size) -> Sighting {
-  home = card.mapping.log_blocks[log].home
+  home = card.mapping.layout.log_blocks[log].home
   numbers = numbers_in(edit card, home)
   sectors = numbers.map(number => card.history[number])
 
   var to_gather = Set<Int>(), buffer = [u8(0); 4]
   for page, sector in sectors {
-    with Flash = edit card.chip { Flash.read(card.mapping.home_address(sector), edit buffer) }
+    with Flash = edit card.chip {
+      Flash.read(card.mapping.layout.home_address(sector), edit buffer)
+    }
+
     if numbers[page] == card.latest[sector] and numbers[page] != buffer.load_le32(0) {
       to_gather.add(sector / pages)
     }
@@ -69,7 +73,7 @@ fn audit<blocks, pages, logs>(edit card: Card<blocks, pages, logs>, traffic: [In
     // A log has been merged if its block was erased, or isn't a log any more.
     merged = before.filter(
       log => card.chip.wear(log.home) > log.wear
-        or card.mapping.log_blocks.all(now => now.home != log.home)
+        or card.mapping.layout.log_blocks.all(now => now.home != log.home)
     )
     expect merged.size == Int(report.merge is not none)
 
