@@ -11,9 +11,17 @@ pub type LogBlock<pages> {
   is_in_order: Bool = false,
   sectors: [u32; pages],
 }
+  claim 0 < pages <= 255 and @size <= pages
+  claim every page in Int(@size)..pages { @sectors[page] == no_sector }
+  claim @is_in_order
+    == (@size > 0 and @sectors[0] % pages == 0 and every page in 0..Int(@size) {
+      @sectors[page] != no_sector and @sectors[page] == @sectors[0] + page
+    })
 
 // Makes an empty log in a block that has been erased.
 pub fn LogBlock.new<pages>(home: u16) -> LogBlock<pages> {
+  require 0 < pages <= 255
+
   LogBlock { home, sectors: [no_sector; pages] }
 }
 
@@ -28,9 +36,18 @@ pub fn LogBlock.is_shared_with_room<pages>(self) -> Bool {
   not (@is_empty() or @is_in_order or @is_full())
 }
 
+// Whether it holds a block's first sectors, each in its own position, and has had no other write.
+pub spec fn LogBlock.is_start_of<pages>(self, block: Int) -> Bool {
+  @size > 0 and every page in 0..Int(@size) { @sector_at(page) == block * pages + page }
+}
+
 // Returns the logical block whose first sectors this log holds in order, if it holds nothing else.
 pub fn LogBlock.ordered_block<pages>(self) -> Size? {
   require pages > 0
+  claim if result is some(block) { @is_start_of(block) }
+  claim every block: Size {
+    if @is_start_of(block) { result == block }
+  }
 
   if @is_in_order { Int(@sectors[0]) / pages } else { none }
 }
@@ -44,12 +61,21 @@ pub fn LogBlock.sector_at<pages>(self, page: Size) -> Size? {
 
 // Returns the page that has a sector's latest write, if it's in this log.
 pub fn LogBlock.find<pages>(self, sector: Size) -> Size? {
+  require sector < no_sector
+  claim if result is some(page) { page < pages and @sector_at(page) == sector }
+  claim if result is none {
+    every page in 0..pages { @sector_at(page) != sector }
+  }
+
   if @is_empty() { none } else { @sectors.find(u32(sector)) }
 }
 
 // Whether it has the latest write of any sector of a block. It has no branches, so that it's far
 // quicker than looking at each page.
 pub fn LogBlock.has_block<pages>(self, block: Size) -> Bool {
+  require (block + 1) * pages <= no_sector
+  claim result == any page in 0..pages { @sector_at(page) is some(held) and held / pages == block }
+
   first = u32(block * pages)
 
   // A sector before the block wraps around to a large number.
@@ -60,7 +86,11 @@ pub fn LogBlock.has_block<pages>(self, block: Size) -> Bool {
 
 // Records a sector in the next page, and returns that page.
 pub fn LogBlock.append<pages>(edit self, sector: Size) -> Size {
-  require @size < pages
+  require @size < pages, sector < no_sector
+  claim result == old @size and @size == old @size + 1 and @home == old @home
+  claim every page in 0..pages {
+    @sector_at(page) == if page == result { sector } else { (old self).sector_at(page) }
+  }
 
   page = Int(@size)
   @is_in_order = if page == 0 {
@@ -78,6 +108,11 @@ pub fn LogBlock.append<pages>(edit self, sector: Size) -> Size {
 // would bring the old copy back.
 pub fn LogBlock.supersede<pages>(edit self, page: Size) {
   require page < pages
+  proved require page < @size
+  claim @size == old @size and @home == old @home
+  claim every other in 0..pages {
+    @sector_at(other) == if other == page { none } else { (old self).sector_at(other) }
+  }
 
   @sectors[page] = no_sector
   @is_in_order = false
