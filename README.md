@@ -1,5 +1,5 @@
 # hybridflash
-A flash layer for tiny controllers. It maps whole blocks, and absorbs scattered overwrites in a few log blocks that are mapped page by page. A card of 65,536 sectors needs under 7 KiB of state and no heap, where a map of every page would take 128 KiB.
+A flash layer for tiny controllers. It maps whole blocks, and absorbs scattered overwrites in a few log blocks that are mapped page by page. A card of 65,536 sectors needs under 8 KiB of RAM, counting the stack of a merge, and no heap, where a map of every page would take 128 KiB.
 
 Add it with `stet add DIR cards/hybridflash`, where DIR is this folder.
 
@@ -55,6 +55,14 @@ So the worst write costs `pages * pages` copies. These are the averages for a wr
 | Anywhere in 8 blocks | 1.46 | 0.039 | 140 ns |
 | Anywhere on the card | 44.56 | 0.720 | 150 ns |
 
+## Memory
+| | At most, in bytes | For `Mapping<1024, 64, 8>` |
+|-|-|-:|
+| The map | `4 * blocks + blocks / 8 + logs * (4 * pages + 4) + 32` | 6.2 KiB |
+| The stack, with a merge's scratch space | `6 * pages + blocks / 8 + 1280` | 1.3 KiB |
+
+The stack is for x86-64, and leaves out the chip's driver.
+
 ## What's proved
 These are proved for the sizes in the demo and the benchmark, and not for all sizes at once. Panics aren't ruled out.
 - A write programs one page, and reports exactly the copies and erasures that it asked the chip for.
@@ -67,4 +75,4 @@ These are proved for the sizes in the demo and the benchmark, and not for all si
 - Every sector reads back its latest write, a log filled in perfect order is always promoted, and the log that's merged needs the fewest copies. An audit works these out from the chip's contents after each write, for every sequence of 6 or 7 writes to tiny cards, and for random traffic on small ones.
 - Each write's report matches a plain version's, up to the largest number of pages and of blocks.
 - No page is programmed twice between erasures, or out of order in its block. The simulated chip checks that on every call, and panics. A real chip's driver may not.
-- The size of the state is measured by a test.
+- test/memory.sh measures the map and the stack in built code, at four sizes that include the most pages and the most blocks.

@@ -7,7 +7,7 @@
 import ./block_set { BlockSet }
 import ./flash { Address, Flash }
 import ./hybridflash { Report }
-import ./log_block { LogBlock }
+import ./log_block { LogBlock, LogPage }
 
 type LogicalBlock<pages> {
   home: u16,
@@ -159,23 +159,12 @@ fn Layout.move_block<blocks, pages, logs>(
   claim report.erasures == old report.erasures + 1 and Flash.erase.calls.size == 1
   claim if first_missing >= pages { Flash.copy_page.calls.size == 0 }
 
-  // One pass over the logs finds all of the block's sectors.
-  var newer: [Address?; pages] = [none; pages]
-  for edit log_block in @log_blocks {
-    if not log_block.has_block(block) { continue }
-    for page in 0..pages {
-      if log_block.sector_at(page) is some(sector) and sector / pages == block {
-        newer[sector % pages] = Address { block: log_block.home, page }
-        log_block.supersede(page)
-      }
-    }
-  }
-
+  newer = @take_from_logs(block)
   LogicalBlock { home: old_home, extent, .. } = @logical_blocks[block]
   for page in first_missing..Int(extent) {
-    at_home = Address { block: old_home, page }
-    if newer[page] is none and not Flash.is_programmed(at_home) { continue }
-    Flash.copy_page(newer[page] else at_home, Address { block: new_home, page })
+    source = newer[page]?.address() else Address { block: old_home, page }
+    if newer[page] is none and not Flash.is_programmed(source) { continue }
+    Flash.copy_page(source, Address { block: new_home, page })
     report.copies += 1
   }
 
@@ -183,6 +172,16 @@ fn Layout.move_block<blocks, pages, logs>(
   @logged.remove(block)
   erase(old_home, edit report)
   old_home
+}
+
+// Takes all of a block's sectors out of the logs, in one pass, and returns the page that had each.
+fn Layout.take_from_logs<blocks, pages, logs>(edit self, block: Size) -> [LogPage?; pages] {
+  var found: [LogPage?; pages] = [none; pages]
+  for edit log_block in @log_blocks {
+    if log_block.has_block(block) { log_block.give_up(block, edit found) }
+  }
+
+  found
 }
 
 fn erase(block: u16, edit report: Report) {

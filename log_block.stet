@@ -1,7 +1,15 @@
 // The page-by-page map of one log block. Writes are appended to it, whichever sectors they're for.
 
+import ./flash { Address }
+
 // Marks a page that's unused, or whose sector has a newer copy somewhere else.
 const no_sector: u32 = 0xffff_ffff
+
+// Where a page of a log is on the chip. It's smaller than an Address, since a merge keeps a block's
+// worth of them on the stack.
+pub data LogPage { home: u16, page: u8 }
+
+pub fn LogPage.address(self) -> Address { Address { block: @home, page: @page } }
 
 pub type LogBlock<pages> {
   pub readonly home: u16,     // The block on the chip that has these pages.
@@ -116,4 +124,14 @@ pub fn LogBlock.supersede<pages>(edit self, page: Size) {
 
   @sectors[page] = no_sector
   @is_in_order = false
+}
+
+// Supersedes each sector that it has of a block, and notes its page in `found`, by its position.
+pub fn LogBlock.give_up<pages>(edit self, block: Size, edit found: [LogPage?; pages]) {
+  for page in 0..pages {
+    if @sector_at(page) is some(sector) and sector / pages == block {
+      found[sector % pages] = LogPage { home: @home, page: u8(page) }
+      @supersede(page)
+    }
+  }
 }

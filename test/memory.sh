@@ -1,0 +1,47 @@
+#!/bin/sh
+# Measures all the RAM that a card takes: its map, and the stack of its deepest call, which has a
+# merge's scratch space. A C library's header gives both, from the built code. The limits are those
+# in README.md.
+set -eu
+
+mkdir -p tmp/memory
+
+measure() {
+  blocks=$1 pages=$2 logs=$3
+  cat > tmp/memory/card.stet <<END
+import ../../hybridflash { Mapping, Refusal, Report, WrongChip }
+
+pub type Card { mapping: Mapping<$blocks, $pages, $logs> }
+
+export fn Card.format() -> Card fails WrongChip {
+  Card { mapping: Mapping<$blocks, $pages, $logs>.format() }
+}
+
+export fn Card.write(edit self, sector: Int, contents: [u8]) -> Report fails Refusal {
+  @mapping.write(sector, contents)
+}
+
+export fn Card.read(self, sector: Int, edit buffer: [u8]) fails Refusal {
+  @mapping.read(sector, edit buffer)
+}
+END
+  stet build tmp/memory/card.stet --lib c -o tmp/memory/c
+
+  header=tmp/memory/c/card.h
+  words=$(sed -n 's/.* uint64_t stet_private\[\([0-9]*\)\]; } card_Card;$/\1/p' $header)
+  map=$((8 * ${words:?}))
+  stack=$(sed -n 's/^#define card_stet_own_stack //p' $header)
+
+  map_limit=$((4 * blocks + blocks / 8 + logs * (4 * pages + 4) + 32))
+  stack_limit=$((6 * pages + blocks / 8 + 1280))
+  echo "Mapping<$blocks, $pages, $logs>: map $map of $map_limit, stack $stack of $stack_limit"
+  [ "$map" -le "$map_limit" ]
+  [ "$stack" -le "$stack_limit" ]
+}
+
+measure 1024 64 8
+[ $((map + stack)) -le 8192 ]
+
+measure 16 4 2
+measure 256 255 4
+measure 65533 2 2
