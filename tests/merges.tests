@@ -24,6 +24,22 @@ test "the logs absorb overwrites of any blocks until they're full" {
   expect card.reads_back()
 }
 
+// Fills the only log with one sector from each of `pages` full blocks.
+fn worst_write<pages>() -> Report {
+  var card = Card<pages, pages, 1>.new()
+  card.fill()
+  card.absorb(List.filled_by(pages, block => block * pages + 1))
+  report = card.write(1)
+  expect card.reads_back()
+  report
+}
+
+test "the worst write copies a whole block for each page of a log" {
+  expect worst_write<2>() == gathered(copies: 2 * 2, erasures: 3)
+  expect worst_write<64>() == gathered(copies: 64 * 64, erasures: 65)
+  expect worst_write<255>() == gathered(copies: 255 * 255, erasures: 256)
+}
+
 test "the log that needs fewer copies is merged, whether it's older or newer" {
   costly: List<Int> = [1, 5, 9, 10]
   cheap: List<Int> = [15, 14, 13, 15]
