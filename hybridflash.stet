@@ -9,6 +9,9 @@
 
 pub module
 
+// A controller couldn't recover from a panic in the middle of a merge.
+must only panic explicitly
+
 import ./flash { Flash }
 import ./layout { Layout }
 
@@ -54,6 +57,10 @@ pub unique type Mapping<blocks, pages, logs> {
   pub readonly sector_size: Size,
   layout: Layout<blocks, pages, logs>,
 } where blocks >= 1 and pages >= 2 and logs >= 1
+  claim @layout.is_indexed()
+
+  // A log that's filled in perfect order never waits to be promoted.
+  claim every log in 0..logs { not @layout.log_blocks[log].can_be_promoted() }
 
 // Erases the first `blocks + logs + 1` blocks of the chip, and returns the map of a blank card.
 pub fn Mapping.format<blocks, pages, logs>() -> Mapping<blocks, pages, logs> fails WrongChip
@@ -95,6 +102,7 @@ pub fn Mapping.write<blocks, pages, logs>(edit self, sector: Int, contents: [u8]
   claim if fails { identical(self, old self) }
 
   claim if succeeds and result.merge == :promoted { result.copies == 0 and result.erasures == 1 }
+  claim if succeeds { result.copies <= pages * pages }
   claim terminates
 
   @check_request(sector, contents.size)
@@ -124,6 +132,8 @@ fn Mapping.check_request<blocks, pages, logs>(self, sector: Int, size: Size) fai
 // Returns the ordered log of a sector's block, if the sector is its next one or is already in it.
 // The first keeps the log in order. The second opens it to any sector, as it can't be promoted now.
 fn Mapping.ordered_log_reaching<blocks, pages, logs>(self, sector: Size) -> Size? {
+  proved require sector < blocks * pages
+
   block = sector / pages
   if not @layout.logged.has(block) { return none }
   @layout.log_blocks.find_where(log => log.ordered_block() == block and sector % pages <= log.size)
@@ -132,6 +142,9 @@ fn Mapping.ordered_log_reaching<blocks, pages, logs>(self, sector: Size) -> Size
 // Returns a log for any other sector, or none if one has to be merged first. An ordered log is kept
 // for the rest of its block.
 fn Mapping.log_with_room<blocks, pages, logs>(self, sector: Size) -> Size? {
+  proved require sector < blocks * pages
+  claim if result is some(log) { log < logs and not @layout.log_blocks[log].is_full() }
+
   empty = @layout.log_blocks.find_where(log => log.is_empty())
   shared_log = @layout.log_blocks.find_where(log => log.is_shared_with_room())
   if sector % pages != 0 { return shared_log else empty }
@@ -147,6 +160,7 @@ fn Mapping.log_with_room<blocks, pages, logs>(self, sector: Size) -> Size? {
 
 // Returns the first of the logs that need the fewest copies.
 fn Mapping.cheapest_log<blocks, pages, logs>(self) -> Size {
+  claim result < logs
   claim every log in 0..logs { @layout.copies_needed(result) <= @layout.copies_needed(log) }
 
   var cheapest: Size = 0, fewest = @layout.copies_needed(0)

@@ -6,14 +6,25 @@
 
 import ./block_set { BlockSet }
 import ./flash { Address, Flash }
-import ./hybridflash { Report }
+import ./hybridflash { Merge, Report }
 import ./log_block { LogBlock, LogPage }
 
 type LogicalBlock<pages> {
   home: u16,
   extent: u8 = 0,   // One more than the highest position that has ever been written.
   written: u8 = 0,  // How many of its sectors have ever been written.
-} where extent <= pages
+} where extent <= pages and written <= pages and pages <= 255
+
+// Only a chip that misreports its pages could have more writes counted than a block has sectors.
+fn LogicalBlock.count_first_write<pages>(edit self) {
+  if @written < pages { @written += 1 }
+}
+
+fn LogicalBlock.extend_to<pages>(edit self, position: Size) {
+  require position < pages
+
+  @extent = max(@extent, u8(position + 1))
+}
 
 pub type Layout<blocks, pages, logs> {
   logical_blocks: [LogicalBlock<pages>; blocks],
@@ -22,12 +33,39 @@ pub type Layout<blocks, pages, logs> {
   // The blocks that have a sector in a log. Others need no search.
   pub readonly logged: BlockSet<blocks>,
   spare: u16,  // A block that's erased.
-} where blocks >= 1 and pages >= 2 and logs >= 1
+} where blocks >= 1 and 2 <= pages <= 255 and logs >= 1 and blocks + logs + 1 <= 1 << 16
+
+// The logs have only sectors of the card, which the other tables know of, and have none twice.
+pub spec fn Layout.is_indexed<blocks, pages, logs>(self) -> Bool {
+  (every log in 0..logs {
+    every page in 0..pages {
+      if @log_blocks[log].sector_at(page) is some(sector) {
+        sector < blocks * pages
+          and @logged.has(sector / pages)
+          and sector % pages < @logical_blocks[sector / pages].extent
+      }
+    }
+  })
+    and every log in 0..logs {
+      every page in 0..pages {
+        every other_log in 0..logs {
+          every other_page in 0..pages {
+            if @log_blocks[log].sector_at(page) is some(sector)
+                and @log_blocks[other_log].sector_at(other_page) == sector {
+              log == other_log and page == other_page
+            }
+          }
+        }
+      }
+    }
+}
 
 // Erases the blocks that it needs, and returns the layout of a blank card.
 pub fn Layout.format<blocks, pages, logs>() -> Layout<blocks, pages, logs> {
   require blocks >= 1, pages >= 2, logs >= 1
   require pages <= 255, blocks + logs + 1 <= 1 << 16
+  claim result.is_indexed()
+  claim every log in 0..logs { result.log_blocks[log].is_empty() }
 
   for block in 0..blocks + logs + 1 { Flash.erase(block) }
 
@@ -47,16 +85,31 @@ pub fn Layout.format<blocks, pages, logs>() -> Layout<blocks, pages, logs> {
 }
 
 pub fn Layout.locate<blocks, pages, logs>(self, sector: Size) -> Address {
+  proved require sector < blocks * pages, @is_indexed()
+
   (log, page) = @find_in_logs(sector) else return @home_address(sector)
   Address { block: @log_blocks[log].home, page }
 }
 
 pub fn Layout.home_address<blocks, pages, logs>(self, sector: Size) -> Address {
+  proved require sector < blocks * pages
+
   Address { block: @logical_blocks[sector / pages].home, page: sector % pages }
 }
 
 // Returns the log and the page that have a sector's latest write. No other page is mapped to it.
 pub fn Layout.find_in_logs<blocks, pages, logs>(self, sector: Size) -> (Size, Size)? {
+  proved require sector < blocks * pages, @is_indexed()
+  claim if result is some((log, page)) {
+    log < logs and page < pages and @log_blocks[log].sector_at(page) == sector
+  }
+
+  claim if result is none {
+    every log in 0..logs {
+      every page in 0..pages { @log_blocks[log].sector_at(page) != sector }
+    }
+  }
+
   if not @logged.has(sector / pages) { return none }
   for log, log_block in @log_blocks {
     if log_block.find(sector) is some(page) { return (log, page) }
@@ -68,34 +121,45 @@ pub fn Layout.find_in_logs<blocks, pages, logs>(self, sector: Size) -> (Size, Si
 // Whether nothing at or after a sector's position has been written, so that its page at home can be
 // programmed.
 pub fn Layout.fits_at_home<blocks, pages, logs>(self, sector: Size) -> Bool {
+  proved require sector < blocks * pages
+
   sector % pages >= @logical_blocks[sector / pages].extent
 }
 
 pub fn Layout.write_at_home<blocks, pages, logs>(edit self, sector: Size, contents: [u8]) {
-  Flash.program(@home_address(sector), contents)
-  @count_first_write(sector)
-}
+  proved require sector < blocks * pages, @is_indexed()
+  claim @is_indexed() and identical(@log_blocks, old @log_blocks)
 
-fn Layout.count_first_write<blocks, pages, logs>(edit self, sector: Size) {
-  edit block = @logical_blocks[sector / pages]
-  block.written += 1
-  block.extent = max(block.extent, u8(sector % pages + 1))
+  Flash.program(@home_address(sector), contents)
+  @logical_blocks[sector / pages].count_first_write()
+  @logical_blocks[sector / pages].extend_to(sector % pages)
 }
 
 pub fn Layout.append<blocks, pages, logs>(edit self, log: Size, sector: Size, contents: [u8]) {
+  proved require log < logs and not @log_blocks[log].is_full()
+  proved require sector < blocks * pages, @is_indexed()
+  claim @is_indexed()
+  claim @log_blocks[log].size == (old @log_blocks)[log].size + 1
+  claim every other in 0..logs {
+    other == log or @log_blocks[other].has_only_lost((old @log_blocks)[other])
+  }
+
   if @find_in_logs(sector) is some((old_log, old_page)) {
     @log_blocks[old_log].supersede(old_page)
   } else if not Flash.is_programmed(@home_address(sector)) {
-    @count_first_write(sector)
+    @logical_blocks[sector / pages].count_first_write()
   }
 
   page = @log_blocks[log].append(sector)
   Flash.program(Address { block: @log_blocks[log].home, page }, contents)
   @logged.add(sector / pages)
+  @logical_blocks[sector / pages].extend_to(sector % pages)
 }
 
 // How many pages would be copied if a log were merged now.
 pub fn Layout.copies_needed<blocks, pages, logs>(self, log: Size) -> Int {
+  proved require log < logs, @is_indexed()
+
   log_block = @log_blocks[log]
   if log_block.ordered_block() is some(block) {
     return Int(@logical_blocks[block].written) - log_block.size
@@ -114,77 +178,164 @@ pub fn Layout.copies_needed<blocks, pages, logs>(self, log: Size) -> Int {
 
 // Empties a log in the cheapest way that it allows.
 pub fn Layout.merge<blocks, pages, logs>(edit self, log: Size) -> Report {
+  proved require log < logs, @is_indexed()
+  claim @is_indexed() and @has_emptied(log, old self)
   claim Flash.copy_page.calls.size == result.copies and Flash.erase.calls.size == result.erasures
   claim if result.merge == :promoted { result.copies == 0 and result.erasures == 1 }
+  claim result.copies <= pages * pages
 
-  block = @log_blocks[log].ordered_block() else return @gather(log)
-  var report = Report { merge: if @log_blocks[log].is_full() { :promoted } else { :completed } }
-  old_home = @move_block(block, @log_blocks[log].home, @log_blocks[log].size, edit report)
+  if @log_blocks[log].ordered_block() is some(block) { @complete(log, block) } else { @gather(log) }
+}
+
+// Whether one log is now empty, and the others have only lost sectors.
+pub spec fn Layout.has_emptied<blocks, pages, logs>(
+  self,
+  log: Size,
+  before: Layout<blocks, pages, logs>,
+) -> Bool {
+  require log < logs
+
+  @log_blocks[log].is_empty() and every other in 0..logs {
+    other == log or @log_blocks[other].has_only_lost(before.log_blocks[other])
+  }
+}
+
+// Copies the rest of a block into the log that has its start, which then swaps roles with its home.
+fn Layout.complete<blocks, pages, logs>(edit self, log: Size, block: Size) -> Report {
+  proved require log < logs and @log_blocks[log].ordered_block() == block, @is_indexed()
+  claim @is_indexed() and @has_emptied(log, old self)
+  claim Flash.copy_page.calls.size == result.copies and Flash.erase.calls.size == result.erasures
+  claim result.merge == if (old @log_blocks)[log].is_full() { :promoted } else { :completed }
+  claim result.copies <= pages - (old @log_blocks)[log].size and result.erasures == 1
+
+  merge: Merge = if @log_blocks[log].is_full() { :promoted } else { :completed }
+  old_home = @logical_blocks[block].home
+  copies = @move_block(block, @log_blocks[log].home, @log_blocks[log].size)
   @log_blocks[log] = LogBlock<pages>.new(old_home)
-  report
+  Report { merge, copies, erasures: 1 }
 }
 
 // Moves each block that has a sector in a log to the spare, whose role its old home then takes.
 // None of those blocks has an ordered log that this would spoil, since that log would have been
 // cheaper.
 fn Layout.gather<blocks, pages, logs>(edit self, log: Size) -> Report {
+  proved require log < logs, @is_indexed()
+  claim @is_indexed() and @has_emptied(log, old self)
   claim Flash.copy_page.calls.size == result.copies and Flash.erase.calls.size == result.erasures
-  claim result.merge == :gathered
+  claim result.merge == :gathered and result.copies <= pages * pages
 
-  var report = Report { merge: :gathered }
+  var copies = 0, moved = 0
   for page in 0..pages {
-    invariant Flash.copy_page.calls.size == report.copies
+    invariant Flash.copy_page.calls.size == copies and Flash.erase.calls.size == moved
+    invariant 0 <= copies <= page * pages and 0 <= moved <= page
+    invariant @is_indexed()
+    invariant every other in 0..logs { @log_blocks[other].has_only_lost((old @log_blocks)[other]) }
 
     // Moving a block supersedes its other pages in this log, so no block is moved twice.
     sector = @log_blocks[log].sector_at(page) else continue
-    @spare = @move_block(sector / pages, @spare, 0, edit report)
+    copies += @move_to_spare(sector / pages)
+    moved += 1
+  }
+
+  @erase_log(log)
+  Report { merge: :gathered, copies, erasures: moved + 1 }
+}
+
+fn Layout.erase_log<blocks, pages, logs>(edit self, log: Size) {
+  proved require log < logs, @is_indexed()
+  claim @is_indexed() and @log_blocks[log].is_empty()
+  claim every other in 0..logs {
+    other == log or identical(@log_blocks[other], (old @log_blocks)[other])
   }
 
   home = @log_blocks[log].home
-  erase(home, edit report)
+  Flash.erase(home)
   @log_blocks[log] = LogBlock<pages>.new(home)
-  report
+}
+
+// Returns the number of copies.
+fn Layout.move_to_spare<blocks, pages, logs>(edit self, block: Size) -> Int {
+  proved require block < blocks, @is_indexed()
+  claim @is_indexed() and @has_given_up(block, old self)
+  claim Flash.copy_page.calls.size == result and Flash.erase.calls.size == 1
+  claim 0 <= result <= pages
+
+  old_home = @logical_blocks[block].home
+  copies = @move_block(block, @spare, 0)
+  @spare = old_home
+  copies
 }
 
 // Copies the latest write of each of a block's sectors to a new home, which already has those
-// before `first_missing`. Returns the old home, which has been erased.
+// before `first_missing`, and erases the old home. Returns the number of copies.
 fn Layout.move_block<blocks, pages, logs>(
   edit self,
   block: Size,
   new_home: u16,
   first_missing: Size,
-  edit report: Report,
-) -> u16 {
-  claim report.copies == old report.copies + Flash.copy_page.calls.size
-  claim report.erasures == old report.erasures + 1 and Flash.erase.calls.size == 1
-  claim if first_missing >= pages { Flash.copy_page.calls.size == 0 }
+) -> Int {
+  proved require block < blocks, first_missing <= pages, @is_indexed()
+  claim @is_indexed() and @has_given_up(block, old self)
+  claim Flash.copy_page.calls.size == result and Flash.erase.calls.size == 1
+  claim 0 <= result <= pages - first_missing
 
   newer = @take_from_logs(block)
   LogicalBlock { home: old_home, extent, .. } = @logical_blocks[block]
-  for page in first_missing..Int(extent) {
+  copies = copy_pages(newer, old_home, new_home, first_missing, extent)
+  @logical_blocks[block].home = new_home
+  @logged.remove(block)
+  Flash.erase(old_home)
+  copies
+}
+
+// Copies each page in `first..end` from the log page that `newer` gives for it, or else from the
+// old home, if it's been programmed there. Returns the number of copies.
+fn copy_pages<pages>(
+  newer: [LogPage?; pages],
+  old_home: u16,
+  new_home: u16,
+  first: Size,
+  end: Size,
+) -> Int {
+  require first <= pages, end <= pages
+  claim Flash.copy_page.calls.size == result and 0 <= result <= pages - first
+
+  var copies = 0
+  for page in first..end {
+    invariant Flash.copy_page.calls.size == copies and 0 <= copies <= page - first
+
     source = newer[page]?.address() else Address { block: old_home, page }
     if newer[page] is none and not Flash.is_programmed(source) { continue }
     Flash.copy_page(source, Address { block: new_home, page })
-    report.copies += 1
+    copies += 1
   }
 
-  @logical_blocks[block].home = new_home
-  @logged.remove(block)
-  erase(old_home, edit report)
-  old_home
+  copies
+}
+
+spec fn Layout.has_given_up<blocks, pages, logs>(
+  self,
+  block: Int,
+  before: Layout<blocks, pages, logs>,
+) -> Bool {
+  every log in 0..logs { @log_blocks[log].has_given_up(block, before.log_blocks[log]) }
 }
 
 // Takes all of a block's sectors out of the logs, in one pass, and returns the page that had each.
 fn Layout.take_from_logs<blocks, pages, logs>(edit self, block: Size) -> [LogPage?; pages] {
+  proved require block < blocks
+  claim @has_given_up(block, old self)
+
   var found: [LogPage?; pages] = [none; pages]
-  for edit log_block in @log_blocks {
+  for log, edit log_block in @log_blocks {
+    invariant every done in 0..log {
+      @log_blocks[done].has_given_up(block, (old @log_blocks)[done])
+    }
+
+    invariant every left in log..logs { identical(@log_blocks[left], (old @log_blocks)[left]) }
+
     if log_block.has_block(block) { log_block.give_up(block, edit found) }
   }
 
   found
-}
-
-fn erase(block: u16, edit report: Report) {
-  Flash.erase(block)
-  report.erasures += 1
 }

@@ -117,7 +117,7 @@ pub fn LogBlock.append<pages>(edit self, sector: Size) -> Size {
 pub fn LogBlock.supersede<pages>(edit self, page: Size) {
   require page < pages
   proved require page < @size
-  claim @size == old @size and @home == old @home
+  claim @has_only_lost(old self) and not @is_in_order
   claim every other in 0..pages {
     @sector_at(other) == if other == page { none } else { (old self).sector_at(other) }
   }
@@ -126,9 +126,61 @@ pub fn LogBlock.supersede<pages>(edit self, page: Size) {
   @is_in_order = false
 }
 
+// What a page has once a block's sectors have been taken out.
+pub spec fn LogBlock.kept_at<pages>(self, page: Size, block: Int) -> Size? {
+  require page < pages
+
+  if @sector_at(page) is some(sector) and sector / pages != block { sector } else { none }
+}
+
+// Whether it's as it was before, but for the sectors of one block.
+pub spec fn LogBlock.has_given_up<pages>(self, block: Int, before: LogBlock<pages>) -> Bool {
+  @has_only_lost(before)
+    and every page in 0..pages { @sector_at(page) == before.kept_at(page, block) }
+}
+
+// Whether it's as it was before, but for any pages that have been superseded.
+pub spec fn LogBlock.has_only_lost<pages>(self, before: LogBlock<pages>) -> Bool {
+  @size == before.size and @home == before.home and (before.is_in_order or not @is_in_order)
+}
+
 // Supersedes each sector that it has of a block, and notes its page in `found`, by its position.
 pub fn LogBlock.give_up<pages>(edit self, block: Size, edit found: [LogPage?; pages]) {
+  claim @has_given_up(block, old self)
+  claim every position in 0..pages {
+    if found[position] != (old found)[position] {
+      found[position] is some(at)
+        and at.home == @home
+        and at.page < pages
+        and (old self).sector_at(at.page) == block * pages + position
+    }
+  }
+
+  claim every page in 0..pages {
+    if (old self).sector_at(page) is some(sector) and sector / pages == block {
+      found[sector % pages] is not none
+    }
+  }
+
   for page in 0..pages {
+    invariant @has_only_lost(old self)
+    invariant every done in 0..page { @sector_at(done) == (old self).kept_at(done, block) }
+    invariant every left in page..pages { @sector_at(left) == (old self).sector_at(left) }
+    invariant every position in 0..pages {
+      if found[position] != (old found)[position] {
+        found[position] is some(at)
+          and at.home == @home
+          and at.page < pages
+          and (old self).sector_at(at.page) == block * pages + position
+      }
+    }
+
+    invariant every done in 0..page {
+      if (old self).sector_at(done) is some(sector) and sector / pages == block {
+        found[sector % pages] is not none
+      }
+    }
+
     if @sector_at(page) is some(sector) and sector / pages == block {
       found[sector % pages] = LogPage { home: @home, page: u8(page) }
       @supersede(page)

@@ -19,3 +19,12 @@ pub fn write_and_read(
     mapping.read(sector, edit buffer)
   }
 }
+
+// The mapping never panics. That's claimed here for the same reason: a chip's driver may.
+pub fn never_panics(edit mapping: Mapping<1024, 64, 8>, sector: Int, edit buffer: [u8]) uses Flash {
+  claim never panics
+
+  _ = mapping.write(sector, buffer)
+  mapping.read(sector, edit buffer)
+  mapping = Mapping<1024, 64, 8>.format()
+}

@@ -3,6 +3,8 @@
 
 pub module
 
+must only panic explicitly
+
 import ./flash { Address, Flash, Geometry, erased_byte }
 
 // What a chip has done since it was made. A copy isn't counted as a program too.
@@ -17,20 +19,32 @@ pub type SimulatedFlash {
   programmed: List<Bool>,  // This has an item for each page.
   bytes: List<u8>,         // Only the bytes of programmed pages mean anything.
 }
+  claim @blocks.size == @shape.blocks and @programmed.size == @shape.blocks * @shape.pages_per_block
+  claim @bytes.size == @programmed.size * @shape.page_size
 
 // Makes a chip on which every page is erased.
 pub fn SimulatedFlash.new(geometry: Geometry) -> SimulatedFlash {
-  page_count = geometry.blocks * geometry.pages_per_block
+  page_count = size_of(geometry.blocks, geometry.pages_per_block)
   SimulatedFlash {
     shape: geometry,
     blocks: List.filled(geometry.blocks, Block {}),
     programmed: List.filled(page_count, false),
-    bytes: List.filled(page_count * geometry.page_size, u8(0)),
+    bytes: List.filled(size_of(page_count, geometry.page_size), u8(0)),
   }
 }
 
+fn size_of(count: Size, item_size: Size) -> Size {
+  claim result == count * item_size
+
+  if count.checked_mul(item_size) is some(total) and Size.of(total) is some(size) { return size }
+  panic("the chip is too large for any memory")
+}
+
 // How many times a block has been erased.
-pub fn SimulatedFlash.wear(self, block: Size) -> Int { @blocks[block].erasures }
+pub fn SimulatedFlash.wear(self, block: Size) -> Int {
+  if block >= @shape.blocks { panic("a block is outside the chip") }
+  @blocks[block].erasures
+}
 
 pub SimulatedFlash is Flash {
   fn geometry(self) -> Geometry { @shape }
@@ -91,6 +105,10 @@ fn SimulatedFlash.use_page(edit self, address: Address) -> Size {
 }
 
 fn SimulatedFlash.page_index(self, address: Address) -> Size {
+  claim address.block < @shape.blocks and address.page < @shape.pages_per_block
+  claim result == address.block * @shape.pages_per_block + address.page
+  claim result < @programmed.size and (result + 1) * @shape.page_size <= @bytes.size
+
   if address.block >= @shape.blocks or address.page >= @shape.pages_per_block {
     panic("an address is outside the chip")
   }

@@ -1,6 +1,6 @@
 // Formatting, reading and writing, and the requests that are refused.
 
-import ../flash { Flash, Geometry }
+import ../flash { Address, Flash, Geometry }
 import ../hybridflash { Mapping, WrongChip }
 import ../simulated { SimulatedFlash }
 import ./card { Card, sector_size }
@@ -63,4 +63,24 @@ test "a sector of erased bytes is a write like any other" with Flash = chip_of(4
   for _ in 0..20 { _ = mapping.write(2, [3, 4]) }
   mapping.read(1, edit buffer)
   expect buffer == [0xff, 0xff]
+}
+
+// Passes each call on to a chip, but says that no page has been programmed.
+type LostMarks {}
+
+LostMarks is Flash {
+  forward geometry, read, program, copy_page, erase
+
+  fn is_programmed(self, _address: Address) -> Bool { false }
+}
+
+test "a chip that has lost its marks can't make a write panic" with Flash = chip_of(4, 4) {
+  with Flash = LostMarks {} {
+    var mapping = Mapping<2, 4, 1>.format()
+
+    // Each sector keeps leaving the log, and then seems never to have been written.
+    for step in 0..4000 {
+      expect mapping.write(if step % 8 < 4 { 1 } else { 5 }, [1, 2]).copies <= 2
+    }
+  }
 }
