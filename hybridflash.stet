@@ -12,6 +12,7 @@ pub module
 // A controller couldn't recover from a panic in the middle of a merge.
 must only panic explicitly
 
+import ./chip { Chip }
 import ./flash { Flash }
 import ./layout { Layout }
 
@@ -57,7 +58,7 @@ pub unique type Mapping<blocks, pages, logs> {
   pub readonly sector_size: Size,
   layout: Layout<blocks, pages, logs>,
 } where blocks >= 1 and pages >= 2 and logs >= 1
-  claim @layout.is_indexed()
+  claim @layout.is_valid()
 
   // A log that's filled in perfect order never waits to be promoted.
   claim every log in 0..logs { not @layout.log_blocks[log].can_be_promoted() }
@@ -100,6 +101,10 @@ pub fn Mapping.write<blocks, pages, logs>(edit self, sector: Int, contents: [u8]
   claim Flash.copy_page.calls.size == if succeeds { result.copies } else { 0 }
   claim Flash.erase.calls.size == if succeeds { result.erasures } else { 0 }
   claim if fails { identical(self, old self) }
+
+  // No page is programmed twice between erasures: a Chip makes its callers prove that.
+  claim never uses Flash except [Chip.is_programmed, Chip.program, Chip.copy_page, Chip.erase]
+  claim Chip.format never called
 
   claim if succeeds and result.merge == :promoted { result.copies == 0 and result.erasures == 1 }
   claim if succeeds { result.copies <= pages * pages }

@@ -4,7 +4,10 @@
 // Each block of the chip is always a logical block's home, a log's home or the one spare. A merge
 // only swaps those roles, so there's no list of free blocks.
 
+part layout_rules
+
 import ./block_set { BlockSet }
+import ./chip { Chip }
 import ./flash { Address, Flash }
 import ./hybridflash { Merge, Report }
 import ./log_block { LogBlock, LogPage }
@@ -33,47 +36,22 @@ pub type Layout<blocks, pages, logs> {
   // The blocks that have a sector in a log. Others need no search.
   pub readonly logged: BlockSet<blocks>,
   spare: u16,  // A block that's erased.
+  pub readonly chip: Chip<blocks + logs + 1, pages>,
 } where blocks >= 1 and 2 <= pages <= 255 and logs >= 1 and blocks + logs + 1 <= 1 << 16
-
-// The logs have only sectors of the card, which the other tables know of, and have none twice.
-pub spec fn Layout.is_indexed<blocks, pages, logs>(self) -> Bool {
-  (every log in 0..logs {
-    every page in 0..pages {
-      if @log_blocks[log].sector_at(page) is some(sector) {
-        sector < blocks * pages
-          and @logged.has(sector / pages)
-          and sector % pages < @logical_blocks[sector / pages].extent
-      }
-    }
-  })
-    and every log in 0..logs {
-      every page in 0..pages {
-        every other_log in 0..logs {
-          every other_page in 0..pages {
-            if @log_blocks[log].sector_at(page) is some(sector)
-                and @log_blocks[other_log].sector_at(other_page) == sector {
-              log == other_log and page == other_page
-            }
-          }
-        }
-      }
-    }
-}
 
 // Erases the blocks that it needs, and returns the layout of a blank card.
 pub fn Layout.format<blocks, pages, logs>() -> Layout<blocks, pages, logs> {
   require blocks >= 1, pages >= 2, logs >= 1
   require pages <= 255, blocks + logs + 1 <= 1 << 16
-  claim result.is_indexed()
+  claim result.is_valid()
   claim every log in 0..logs { result.log_blocks[log].is_empty() }
-
-  for block in 0..blocks + logs + 1 { Flash.erase(block) }
 
   var layout = Layout {
     logical_blocks: [LogicalBlock<pages> { home: 0 }; blocks],
     log_blocks: [LogBlock<pages>.new(0); logs],
     logged: BlockSet<blocks>.new(),
     spare: u16(blocks + logs),
+    chip: Chip<blocks + logs + 1, pages>.format(),
   }
 
   for block in 0..blocks { layout.logical_blocks[block].home = u16(block) }
@@ -85,7 +63,7 @@ pub fn Layout.format<blocks, pages, logs>() -> Layout<blocks, pages, logs> {
 }
 
 pub fn Layout.locate<blocks, pages, logs>(self, sector: Size) -> Address {
-  proved require sector < blocks * pages, @is_indexed()
+  proved require sector < blocks * pages, @is_valid()
 
   (log, page) = @find_in_logs(sector) else return @home_address(sector)
   Address { block: @log_blocks[log].home, page }
@@ -99,7 +77,7 @@ pub fn Layout.home_address<blocks, pages, logs>(self, sector: Size) -> Address {
 
 // Returns the log and the page that have a sector's latest write. No other page is mapped to it.
 pub fn Layout.find_in_logs<blocks, pages, logs>(self, sector: Size) -> (Size, Size)? {
-  proved require sector < blocks * pages, @is_indexed()
+  proved require sector < blocks * pages, @is_valid()
   claim if result is some((log, page)) {
     log < logs and page < pages and @log_blocks[log].sector_at(page) == sector
   }
@@ -127,18 +105,18 @@ pub fn Layout.fits_at_home<blocks, pages, logs>(self, sector: Size) -> Bool {
 }
 
 pub fn Layout.write_at_home<blocks, pages, logs>(edit self, sector: Size, contents: [u8]) {
-  proved require sector < blocks * pages, @is_indexed()
-  claim @is_indexed() and identical(@log_blocks, old @log_blocks)
+  proved require sector < blocks * pages, @is_valid(), @fits_at_home(sector)
+  claim @is_valid() and identical(@log_blocks, old @log_blocks)
 
-  Flash.program(@home_address(sector), contents)
+  @chip.program(@home_address(sector), contents)
   @logical_blocks[sector / pages].count_first_write()
   @logical_blocks[sector / pages].extend_to(sector % pages)
 }
 
 pub fn Layout.append<blocks, pages, logs>(edit self, log: Size, sector: Size, contents: [u8]) {
   proved require log < logs and not @log_blocks[log].is_full()
-  proved require sector < blocks * pages, @is_indexed()
-  claim @is_indexed()
+  proved require sector < blocks * pages, @is_valid()
+  claim @is_valid()
   claim @log_blocks[log].size == (old @log_blocks)[log].size + 1
   claim every other in 0..logs {
     other == log or @log_blocks[other].has_only_lost((old @log_blocks)[other])
@@ -146,19 +124,19 @@ pub fn Layout.append<blocks, pages, logs>(edit self, log: Size, sector: Size, co
 
   if @find_in_logs(sector) is some((old_log, old_page)) {
     @log_blocks[old_log].supersede(old_page)
-  } else if not Flash.is_programmed(@home_address(sector)) {
+  } else if not @chip.is_programmed(@home_address(sector)) {
     @logical_blocks[sector / pages].count_first_write()
   }
 
   page = @log_blocks[log].append(sector)
-  Flash.program(Address { block: @log_blocks[log].home, page }, contents)
+  @chip.program(Address { block: @log_blocks[log].home, page }, contents)
   @logged.add(sector / pages)
   @logical_blocks[sector / pages].extend_to(sector % pages)
 }
 
 // How many pages would be copied if a log were merged now.
 pub fn Layout.copies_needed<blocks, pages, logs>(self, log: Size) -> Int {
-  proved require log < logs, @is_indexed()
+  proved require log < logs, @is_valid()
 
   log_block = @log_blocks[log]
   if log_block.ordered_block() is some(block) {
@@ -178,8 +156,8 @@ pub fn Layout.copies_needed<blocks, pages, logs>(self, log: Size) -> Int {
 
 // Empties a log in the cheapest way that it allows.
 pub fn Layout.merge<blocks, pages, logs>(edit self, log: Size) -> Report {
-  proved require log < logs, @is_indexed()
-  claim @is_indexed() and @has_emptied(log, old self)
+  proved require log < logs, @is_valid()
+  claim @is_valid() and @has_emptied(log, old self)
   claim Flash.copy_page.calls.size == result.copies and Flash.erase.calls.size == result.erasures
   claim if result.merge == :promoted { result.copies == 0 and result.erasures == 1 }
   claim result.copies <= pages * pages
@@ -187,23 +165,10 @@ pub fn Layout.merge<blocks, pages, logs>(edit self, log: Size) -> Report {
   if @log_blocks[log].ordered_block() is some(block) { @complete(log, block) } else { @gather(log) }
 }
 
-// Whether one log is now empty, and the others have only lost sectors.
-pub spec fn Layout.has_emptied<blocks, pages, logs>(
-  self,
-  log: Size,
-  before: Layout<blocks, pages, logs>,
-) -> Bool {
-  require log < logs
-
-  @log_blocks[log].is_empty() and every other in 0..logs {
-    other == log or @log_blocks[other].has_only_lost(before.log_blocks[other])
-  }
-}
-
 // Copies the rest of a block into the log that has its start, which then swaps roles with its home.
 fn Layout.complete<blocks, pages, logs>(edit self, log: Size, block: Size) -> Report {
-  proved require log < logs and @log_blocks[log].ordered_block() == block, @is_indexed()
-  claim @is_indexed() and @has_emptied(log, old self)
+  proved require log < logs and @log_blocks[log].ordered_block() == block, @is_valid()
+  claim @is_valid() and @has_emptied(log, old self)
   claim Flash.copy_page.calls.size == result.copies and Flash.erase.calls.size == result.erasures
   claim result.merge == if (old @log_blocks)[log].is_full() { :promoted } else { :completed }
   claim result.copies <= pages - (old @log_blocks)[log].size and result.erasures == 1
@@ -219,8 +184,8 @@ fn Layout.complete<blocks, pages, logs>(edit self, log: Size, block: Size) -> Re
 // None of those blocks has an ordered log that this would spoil, since that log would have been
 // cheaper.
 fn Layout.gather<blocks, pages, logs>(edit self, log: Size) -> Report {
-  proved require log < logs, @is_indexed()
-  claim @is_indexed() and @has_emptied(log, old self)
+  proved require log < logs, @is_valid()
+  claim @is_valid() and @has_emptied(log, old self)
   claim Flash.copy_page.calls.size == result.copies and Flash.erase.calls.size == result.erasures
   claim result.merge == :gathered and result.copies <= pages * pages
 
@@ -228,7 +193,7 @@ fn Layout.gather<blocks, pages, logs>(edit self, log: Size) -> Report {
   for page in 0..pages {
     invariant Flash.copy_page.calls.size == copies and Flash.erase.calls.size == moved
     invariant 0 <= copies <= page * pages and 0 <= moved <= page
-    invariant @is_indexed()
+    invariant @is_valid()
     invariant every other in 0..logs { @log_blocks[other].has_only_lost((old @log_blocks)[other]) }
 
     // Moving a block supersedes its other pages in this log, so no block is moved twice.
@@ -242,21 +207,21 @@ fn Layout.gather<blocks, pages, logs>(edit self, log: Size) -> Report {
 }
 
 fn Layout.erase_log<blocks, pages, logs>(edit self, log: Size) {
-  proved require log < logs, @is_indexed()
-  claim @is_indexed() and @log_blocks[log].is_empty()
+  proved require log < logs, @is_valid()
+  claim @is_valid() and @log_blocks[log].is_empty()
   claim every other in 0..logs {
     other == log or identical(@log_blocks[other], (old @log_blocks)[other])
   }
 
   home = @log_blocks[log].home
-  Flash.erase(home)
+  @chip.erase(home)
   @log_blocks[log] = LogBlock<pages>.new(home)
 }
 
 // Returns the number of copies.
 fn Layout.move_to_spare<blocks, pages, logs>(edit self, block: Size) -> Int {
-  proved require block < blocks, @is_indexed()
-  claim @is_indexed() and @has_given_up(block, old self)
+  proved require block < blocks, @is_valid()
+  claim @is_valid() and @has_given_up(block, old self)
   claim Flash.copy_page.calls.size == result and Flash.erase.calls.size == 1
   claim 0 <= result <= pages
 
@@ -274,23 +239,40 @@ fn Layout.move_block<blocks, pages, logs>(
   new_home: u16,
   first_missing: Size,
 ) -> Int {
-  proved require block < blocks, first_missing <= pages, @is_indexed()
-  claim @is_indexed() and @has_given_up(block, old self)
+  spec before = old @logical_blocks[block]
+
+  proved require block < blocks, first_missing <= @logical_blocks[block].extent, @is_valid()
+  proved require new_home <= blocks + logs and new_home != @logical_blocks[block].home
+  proved require @chip.is_erased_from(new_home, first_missing)
+  claim @tables_know_the_logs() and @has_no_sector_twice() and @has_given_up(block, old self)
+  claim @logical_blocks
+    == (old @logical_blocks).with_item_at(block, LogicalBlock { ..before, home: new_home })
+  claim @spare == old @spare
+  claim @chip.is_erased_from(before.home, 0) and @chip.is_erased_from(new_home, before.extent)
+  claim every other in 0..=blocks + logs {
+    every page in 0..pages {
+      other == before.home
+        or other == new_home
+        or @chip.at(other, page) == (old @chip).at(other, page)
+    }
+  }
+
   claim Flash.copy_page.calls.size == result and Flash.erase.calls.size == 1
   claim 0 <= result <= pages - first_missing
 
   newer = @take_from_logs(block)
   LogicalBlock { home: old_home, extent, .. } = @logical_blocks[block]
-  copies = copy_pages(newer, old_home, new_home, first_missing, extent)
+  copies = copy_pages(edit @chip, newer, old_home, new_home, first_missing, extent)
   @logical_blocks[block].home = new_home
   @logged.remove(block)
-  Flash.erase(old_home)
+  @chip.erase(old_home)
   copies
 }
 
 // Copies each page in `first..end` from the log page that `newer` gives for it, or else from the
 // old home, if it's been programmed there. Returns the number of copies.
-fn copy_pages<pages>(
+fn copy_pages<blocks, pages>(
+  edit chip: Chip<blocks, pages>,
   newer: [LogPage?; pages],
   old_home: u16,
   new_home: u16,
@@ -298,33 +280,35 @@ fn copy_pages<pages>(
   end: Size,
 ) -> Int {
   require first <= pages, end <= pages
+  proved require old_home < blocks and new_home < blocks and chip.is_erased_from(new_home, first)
+  proved require every page in 0..pages {
+    if newer[page] is some(at) { at.home < blocks and at.page < pages }
+  }
+
+  claim chip.has_only_changed(new_home, first, end, old chip)
   claim Flash.copy_page.calls.size == result and 0 <= result <= pages - first
 
   var copies = 0
   for page in first..end {
     invariant Flash.copy_page.calls.size == copies and 0 <= copies <= page - first
+    invariant chip.has_only_changed(new_home, first, page, old chip)
 
     source = newer[page]?.address() else Address { block: old_home, page }
-    if newer[page] is none and not Flash.is_programmed(source) { continue }
-    Flash.copy_page(source, Address { block: new_home, page })
+    if newer[page] is none and not chip.is_programmed(source) { continue }
+    chip.copy_page(source, Address { block: new_home, page })
     copies += 1
   }
 
   copies
 }
 
-spec fn Layout.has_given_up<blocks, pages, logs>(
-  self,
-  block: Int,
-  before: Layout<blocks, pages, logs>,
-) -> Bool {
-  every log in 0..logs { @log_blocks[log].has_given_up(block, before.log_blocks[log]) }
-}
-
 // Takes all of a block's sectors out of the logs, in one pass, and returns the page that had each.
 fn Layout.take_from_logs<blocks, pages, logs>(edit self, block: Size) -> [LogPage?; pages] {
   proved require block < blocks
   claim @has_given_up(block, old self)
+  claim every position in 0..pages {
+    if result[position] is some(at) { (old self).has_at(at, block * pages + position) }
+  }
 
   var found: [LogPage?; pages] = [none; pages]
   for log, edit log_block in @log_blocks {
@@ -333,6 +317,9 @@ fn Layout.take_from_logs<blocks, pages, logs>(edit self, block: Size) -> [LogPag
     }
 
     invariant every left in log..logs { identical(@log_blocks[left], (old @log_blocks)[left]) }
+    invariant every position in 0..pages {
+      if found[position] is some(at) { (old self).has_at(at, block * pages + position) }
+    }
 
     if log_block.has_block(block) { log_block.give_up(block, edit found) }
   }

@@ -1,0 +1,112 @@
+// The mapping's only way to change the chip. Each method makes one call of the port, and records
+// its effect in a model that only proofs can see, so a Chip takes no RAM and no time.
+//
+// The rules of flash are what callers have to prove here. All that the proofs assume of a real chip
+// is that it behaves like this model.
+
+import ./flash { Address, Flash }
+
+// What a page was programmed with, or none if it's erased.
+pub type Contents = List<u8>?
+
+// The chip's first `blocks` blocks.
+pub unique type Chip<blocks, pages> {
+  contents: ProofOnly<[[Contents; pages]; blocks]>,
+
+  // Whether each answer from `Flash.is_programmed` has agreed with the model.
+  pub readonly is_truthful: ProofOnly<Bool>,
+}
+
+pub spec fn Chip.at<blocks, pages>(self, block: Int, page: Int) -> Contents {
+  if 0 <= block < blocks and 0 <= page < pages { @contents[block][page] } else { none }
+}
+
+// Whether a page, and all that come after it in its block, are erased.
+pub spec fn Chip.is_erased_from<blocks, pages>(self, block: Int, first: Int) -> Bool {
+  every page in first..pages { @at(block, page) is none }
+}
+
+// No page is programmed twice between erasures, or after a later page of its block.
+pub spec fn Chip.may_program<blocks, pages>(self, address: Address) -> Bool {
+  address.block < blocks and address.page < pages and @is_erased_from(address.block, address.page)
+}
+
+// Whether it's as it was before, but for the pages `first..end` of one block.
+pub spec fn Chip.has_only_changed<blocks, pages>(
+  self,
+  changed: Int,
+  first: Int,
+  end: Int,
+  before: Chip<blocks, pages>,
+) -> Bool {
+  every block in 0..blocks {
+    every page in 0..pages {
+      (block == changed and first <= page < end) or @at(block, page) == before.at(block, page)
+    }
+  }
+}
+
+// Erases each block, whatever it held.
+pub fn Chip.format<blocks, pages>() -> Chip<blocks, pages> {
+  claim Flash.erase.calls.map(call => Int(call.args.block)) == range_list(0, blocks)
+  claim result.is_truthful and every block in 0..blocks { result.is_erased_from(block, 0) }
+
+  for block in 0..blocks { Flash.erase(block) }
+  Chip { contents: proof_only([[none; pages]; blocks]), is_truthful: proof_only(true) }
+}
+
+pub fn Chip.is_programmed<blocks, pages>(edit self, address: Address) -> Bool {
+  proved require address.block < blocks and address.page < pages
+  claim Flash.is_programmed.calls.size == 1
+  claim any Flash.is_programmed(asked) returned answer { asked == address and answer == result }
+  claim @is_truthful
+    == (old @is_truthful and result == (@at(address.block, address.page) is not none))
+  claim @contents == old @contents
+
+  answer = Flash.is_programmed(address)
+  @is_truthful =
+    proof_only(@is_truthful and answer == (@at(address.block, address.page) is not none))
+  answer
+}
+
+pub fn Chip.program<blocks, pages>(edit self, address: Address, contents: [u8]) {
+  proved require @may_program(address)
+  claim Flash.program.calls.size == 1 and Flash.program(address, contents) called
+  claim @at(address.block, address.page) == contents and @is_truthful == old @is_truthful
+  claim @has_only_changed(address.block, address.page, address.page + 1, old self)
+
+  Flash.program(address, contents)
+  @contents = proof_only(
+    @contents.with_item_at(
+      address.block,
+      @contents[address.block].with_item_at(address.page, contents),
+    )
+  )
+}
+
+pub fn Chip.copy_page<blocks, pages>(edit self, source: Address, target: Address) {
+  proved require @may_program(target)
+  proved require source.block < blocks and source.page < pages
+  claim Flash.copy_page.calls.size == 1 and Flash.copy_page(source, target) called
+  claim @at(target.block, target.page) == ((old self).at(source.block, source.page) else [])
+  claim @has_only_changed(target.block, target.page, target.page + 1, old self)
+  claim @is_truthful == old @is_truthful
+
+  Flash.copy_page(source, target)
+  @contents = proof_only(
+    @contents.with_item_at(
+      target.block,
+      @contents[target.block].with_item_at(target.page, @at(source.block, source.page) else []),
+    )
+  )
+}
+
+pub fn Chip.erase<blocks, pages>(edit self, block: Size) {
+  proved require block < blocks
+  claim Flash.erase.calls.size == 1 and Flash.erase(block) called
+  claim @is_erased_from(block, 0) and @has_only_changed(block, 0, pages, old self)
+  claim @is_truthful == old @is_truthful
+
+  Flash.erase(block)
+  @contents = proof_only(@contents.with_item_at(block, [none; pages]))
+}
