@@ -4,7 +4,7 @@
 // The rules of flash are what callers have to prove here. All that the proofs assume of a real chip
 // is that it behaves like this model.
 
-import ./flash { Address, Flash }
+import ./flash { Address, Flash, erased_byte }
 
 // What a page was programmed with, or none if it's erased.
 pub type Contents = List<u8>?
@@ -46,12 +46,34 @@ pub spec fn Chip.has_only_changed<blocks, pages>(
   }
 }
 
+// Whether a buffer has what reading a page with these contents should give.
+pub spec fn is_reading_of(contents: Contents, buffer: [u8]) -> Bool {
+  if contents is some(bytes) {
+    buffer == bytes
+  } else {
+    every byte in buffer { byte == erased_byte }
+  }
+}
+
+// Whether each read of this call has agreed with the model.
+pub spec fn Chip.has_read_truly<blocks, pages>(self) -> Bool {
+  every Flash.read(address, buffer) returned _ {
+    is_reading_of(@at(address.block, address.page), buffer)
+  }
+}
+
 // Erases each block, whatever it held.
 pub fn Chip.format<blocks, pages>() -> Chip<blocks, pages> {
-  claim Flash.erase.calls.map(call => Int(call.args.block)) == range_list(0, blocks)
+  claim Flash.erase.calls.size == blocks and every block in 0..blocks { Flash.erase(block) called }
   claim result.is_truthful and every block in 0..blocks { result.is_erased_from(block, 0) }
 
-  for block in 0..blocks { Flash.erase(block) }
+  for block in 0..blocks {
+    invariant Flash.erase.calls.size == block
+      and every done in 0..block { Flash.erase(done) called }
+
+    Flash.erase(block)
+  }
+
   Chip { contents: proof_only([[none; pages]; blocks]), is_truthful: proof_only(true) }
 }
 
@@ -87,6 +109,7 @@ pub fn Chip.program<blocks, pages>(edit self, address: Address, contents: [u8]) 
 pub fn Chip.copy_page<blocks, pages>(edit self, source: Address, target: Address) {
   proved require @may_program(target)
   proved require source.block < blocks and source.page < pages
+  proved require if @is_truthful { @at(source.block, source.page) is not none }
   claim Flash.copy_page.calls.size == 1 and Flash.copy_page(source, target) called
   claim @at(target.block, target.page) == ((old self).at(source.block, source.page) else [])
   claim @has_only_changed(target.block, target.page, target.page + 1, old self)

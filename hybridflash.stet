@@ -12,7 +12,7 @@ pub module
 // A controller couldn't recover from a panic in the middle of a merge.
 must only panic explicitly
 
-import ./chip { Chip }
+import ./chip { Chip, Contents, is_reading_of }
 import ./flash { Flash }
 import ./layout { Layout }
 
@@ -63,11 +63,23 @@ pub unique type Mapping<blocks, pages, logs> {
   // A log that's filled in perfect order never waits to be promoted.
   claim every log in 0..logs { not @layout.log_blocks[log].can_be_promoted() }
 
+// For claims: what was last written to a sector, or none if nothing has been.
+pub spec fn Mapping.latest_write<blocks, pages, logs>(self, sector: Int) -> Contents {
+  @layout.latest_write(sector)
+}
+
+// For claims: whether the chip has always been right about which of its pages are programmed.
+pub spec fn Mapping.chip_is_truthful<blocks, pages, logs>(self) -> Bool { @layout.chip.is_truthful }
+
 // Erases the first `blocks + logs + 1` blocks of the chip, and returns the map of a blank card.
 pub fn Mapping.format<blocks, pages, logs>() -> Mapping<blocks, pages, logs> fails WrongChip
     uses Flash {
   require blocks >= 1, pages >= 2, logs >= 1
   require pages <= 255, blocks + logs + 1 <= 1 << 16  // The map's fields have 8 and 16 bits.
+  claim if succeeds { result.chip_is_truthful() }
+  claim if succeeds {
+    every sector in 0..blocks * pages { result.latest_write(sector) is none }
+  }
 
   geometry = Flash.geometry()
   blocks_needed = blocks + logs + 1
@@ -85,6 +97,13 @@ pub fn Mapping.read<blocks, pages, logs>(self, sector: Int, edit buffer: [u8]) f
     uses Flash {
   claim succeeds == (0 <= sector < blocks * pages and buffer.size == @sector_size)
   claim if fails { buffer == old buffer }
+
+  // Every sector reads back its latest write, if the chip gives back what it was given.
+  claim if succeeds and @chip_is_truthful() and @layout.chip.has_read_truly() {
+    is_reading_of(@latest_write(sector), buffer)
+  }
+
+  claim never uses Flash except [Flash.read]
   claim terminates
 
   @check_request(sector, buffer.size)
@@ -95,6 +114,14 @@ pub fn Mapping.read<blocks, pages, logs>(self, sector: Int, edit buffer: [u8]) f
 pub fn Mapping.write<blocks, pages, logs>(edit self, sector: Int, contents: [u8]) -> Report
     fails Refusal uses Flash {
   claim succeeds == (0 <= sector < blocks * pages and contents.size == old @sector_size)
+
+  // The contents become the sector's latest write, and each other sector keeps its own.
+  claim if succeeds {
+    every other in 0..blocks * pages {
+      @latest_write(other)
+        == if other == sector { contents } else { (old self).latest_write(other) }
+    }
+  }
 
   // The report has all that the chip was asked to do, and a refusal changes nothing.
   claim Flash.program.calls.size == if succeeds { 1 } else { 0 }

@@ -7,7 +7,7 @@
 part layout_rules
 
 import ./block_set { BlockSet }
-import ./chip { Chip }
+import ./chip { Chip, Contents }
 import ./flash { Address, Flash }
 import ./hybridflash { Merge, Report }
 import ./log_block { LogBlock, LogPage }
@@ -37,13 +37,17 @@ pub type Layout<blocks, pages, logs> {
   pub readonly logged: BlockSet<blocks>,
   spare: u16,  // A block that's erased.
   pub readonly chip: Chip<blocks + logs + 1, pages>,
+
+  // What each sector should read as, by its block and position. Only proofs have this.
+  pub readonly latest: ProofOnly<[[Contents; pages]; blocks]>,
 } where blocks >= 1 and 2 <= pages <= 255 and logs >= 1 and blocks + logs + 1 <= 1 << 16
 
 // Erases the blocks that it needs, and returns the layout of a blank card.
 pub fn Layout.format<blocks, pages, logs>() -> Layout<blocks, pages, logs> {
   require blocks >= 1, pages >= 2, logs >= 1
   require pages <= 255, blocks + logs + 1 <= 1 << 16
-  claim result.is_valid()
+  claim result.is_valid() and result.chip.is_truthful
+  claim every sector in 0..blocks * pages { result.latest_write(sector) is none }
   claim every log in 0..logs { result.log_blocks[log].is_empty() }
 
   var layout = Layout {
@@ -52,6 +56,7 @@ pub fn Layout.format<blocks, pages, logs>() -> Layout<blocks, pages, logs> {
     logged: BlockSet<blocks>.new(),
     spare: u16(blocks + logs),
     chip: Chip<blocks + logs + 1, pages>.format(),
+    latest: proof_only([[none; pages]; blocks]),
   }
 
   for block in 0..blocks { layout.logical_blocks[block].home = u16(block) }
@@ -64,6 +69,7 @@ pub fn Layout.format<blocks, pages, logs>() -> Layout<blocks, pages, logs> {
 
 pub fn Layout.locate<blocks, pages, logs>(self, sector: Size) -> Address {
   proved require sector < blocks * pages, @is_valid()
+  claim if @chip.is_truthful { @chip.at(result.block, result.page) == @latest_write(sector) }
 
   (log, page) = @find_in_logs(sector) else return @home_address(sector)
   Address { block: @log_blocks[log].home, page }
@@ -107,10 +113,12 @@ pub fn Layout.fits_at_home<blocks, pages, logs>(self, sector: Size) -> Bool {
 pub fn Layout.write_at_home<blocks, pages, logs>(edit self, sector: Size, contents: [u8]) {
   proved require sector < blocks * pages, @is_valid(), @fits_at_home(sector)
   claim @is_valid() and identical(@log_blocks, old @log_blocks)
+  claim @latest == (old self).latest_after(sector, contents)
 
   @chip.program(@home_address(sector), contents)
   @logical_blocks[sector / pages].count_first_write()
   @logical_blocks[sector / pages].extend_to(sector % pages)
+  @latest = proof_only(@latest_after(sector, contents))
 }
 
 pub fn Layout.append<blocks, pages, logs>(edit self, log: Size, sector: Size, contents: [u8]) {
@@ -122,6 +130,8 @@ pub fn Layout.append<blocks, pages, logs>(edit self, log: Size, sector: Size, co
     other == log or @log_blocks[other].has_only_lost((old @log_blocks)[other])
   }
 
+  claim @latest == (old self).latest_after(sector, contents)
+
   if @find_in_logs(sector) is some((old_log, old_page)) {
     @log_blocks[old_log].supersede(old_page)
   } else if not @chip.is_programmed(@home_address(sector)) {
@@ -132,6 +142,7 @@ pub fn Layout.append<blocks, pages, logs>(edit self, log: Size, sector: Size, co
   @chip.program(Address { block: @log_blocks[log].home, page }, contents)
   @logged.add(sector / pages)
   @logical_blocks[sector / pages].extend_to(sector % pages)
+  @latest = proof_only(@latest_after(sector, contents))
 }
 
 // How many pages would be copied if a log were merged now.
@@ -161,6 +172,7 @@ pub fn Layout.merge<blocks, pages, logs>(edit self, log: Size) -> Report {
   claim Flash.copy_page.calls.size == result.copies and Flash.erase.calls.size == result.erasures
   claim if result.merge == :promoted { result.copies == 0 and result.erasures == 1 }
   claim result.copies <= pages * pages
+  claim @has_same_writes(old self)
 
   if @log_blocks[log].ordered_block() is some(block) { @complete(log, block) } else { @gather(log) }
 }
@@ -172,11 +184,16 @@ fn Layout.complete<blocks, pages, logs>(edit self, log: Size, block: Size) -> Re
   claim Flash.copy_page.calls.size == result.copies and Flash.erase.calls.size == result.erasures
   claim result.merge == if (old @log_blocks)[log].is_full() { :promoted } else { :completed }
   claim result.copies <= pages - (old @log_blocks)[log].size and result.erasures == 1
+  claim @has_same_writes(old self)
 
   merge: Merge = if @log_blocks[log].is_full() { :promoted } else { :completed }
   old_home = @logical_blocks[block].home
   copies = @move_block(block, @log_blocks[log].home, @log_blocks[log].size)
+  spec moved = self
+  prove @log_blocks[log].is_stale_before(pages)
   @log_blocks[log] = LogBlock<pages>.new(old_home)
+  proof stays_in_a_log(moved, self, -1)
+  prove @keeps_latest()
   Report { merge, copies, erasures: 1 }
 }
 
@@ -188,12 +205,14 @@ fn Layout.gather<blocks, pages, logs>(edit self, log: Size) -> Report {
   claim @is_valid() and @has_emptied(log, old self)
   claim Flash.copy_page.calls.size == result.copies and Flash.erase.calls.size == result.erasures
   claim result.merge == :gathered and result.copies <= pages * pages
+  claim @has_same_writes(old self)
 
   var copies = 0, moved = 0
   for page in 0..pages {
     invariant Flash.copy_page.calls.size == copies and Flash.erase.calls.size == moved
     invariant 0 <= copies <= page * pages and 0 <= moved <= page
-    invariant @is_valid()
+    invariant @is_valid() and @has_same_writes(old self)
+    invariant @log_blocks[log].is_stale_before(page)
     invariant every other in 0..logs { @log_blocks[other].has_only_lost((old @log_blocks)[other]) }
 
     // Moving a block supersedes its other pages in this log, so no block is moved twice.
@@ -207,15 +226,18 @@ fn Layout.gather<blocks, pages, logs>(edit self, log: Size) -> Report {
 }
 
 fn Layout.erase_log<blocks, pages, logs>(edit self, log: Size) {
-  proved require log < logs, @is_valid()
+  proved require log < logs and @log_blocks[log].is_stale_before(pages), @is_valid()
   claim @is_valid() and @log_blocks[log].is_empty()
   claim every other in 0..logs {
     other == log or identical(@log_blocks[other], (old @log_blocks)[other])
   }
 
+  claim @has_same_writes(old self)
+
   home = @log_blocks[log].home
   @chip.erase(home)
   @log_blocks[log] = LogBlock<pages>.new(home)
+  proof stays_in_a_log(old self, self, -1)
 }
 
 // Returns the number of copies.
@@ -224,10 +246,14 @@ fn Layout.move_to_spare<blocks, pages, logs>(edit self, block: Size) -> Int {
   claim @is_valid() and @has_given_up(block, old self)
   claim Flash.copy_page.calls.size == result and Flash.erase.calls.size == 1
   claim 0 <= result <= pages
+  claim @has_same_writes(old self)
 
   old_home = @logical_blocks[block].home
   copies = @move_block(block, @spare, 0)
+  spec moved = self
   @spare = old_home
+  proof stays_in_a_log(moved, self, -1)
+  prove @keeps_latest()
   copies
 }
 
@@ -242,12 +268,12 @@ fn Layout.move_block<blocks, pages, logs>(
   spec before = old @logical_blocks[block]
 
   proved require block < blocks, first_missing <= @logical_blocks[block].extent, @is_valid()
-  proved require new_home <= blocks + logs and new_home != @logical_blocks[block].home
-  proved require @chip.is_erased_from(new_home, first_missing)
+  proved require @can_be_home(block, new_home, first_missing)
   claim @tables_know_the_logs() and @has_no_sector_twice() and @has_given_up(block, old self)
   claim @logical_blocks
     == (old @logical_blocks).with_item_at(block, LogicalBlock { ..before, home: new_home })
-  claim @spare == old @spare
+  claim @spare == old @spare and @has_same_writes(old self)
+  claim @keeps_latest()
   claim @chip.is_erased_from(before.home, 0) and @chip.is_erased_from(new_home, before.extent)
   claim every other in 0..=blocks + logs {
     every page in 0..pages {
@@ -262,10 +288,26 @@ fn Layout.move_block<blocks, pages, logs>(
 
   newer = @take_from_logs(block)
   LogicalBlock { home: old_home, extent, .. } = @logical_blocks[block]
+  proof newest_is_latest(old self, block, newer)
   copies = copy_pages(edit @chip, newer, old_home, new_home, first_missing, extent)
   @logical_blocks[block].home = new_home
   @logged.remove(block)
   @chip.erase(old_home)
+  proof stays_in_a_log(old self, self, block)
+  prove if @chip.is_truthful {
+    every page in 0..first_missing { @chip.at(new_home, page) == @latest[block][page] }
+  }
+
+  prove if @chip.is_truthful {
+    every page in first_missing..Int(extent) { @chip.at(new_home, page) == @latest[block][page] }
+  }
+
+  prove if @chip.is_truthful {
+    every page in Int(extent)..pages { @chip.at(new_home, page) == @latest[block][page] }
+  }
+
+  prove if @chip.is_truthful { @logs_have_latest() }
+  prove if @chip.is_truthful { @homes_have_the_rest() }
   copies
 }
 
@@ -285,13 +327,31 @@ fn copy_pages<blocks, pages>(
     if newer[page] is some(at) { at.home < blocks and at.page < pages }
   }
 
+  proved require old_home != new_home
+  proved require if chip.is_truthful {
+    every page in 0..pages {
+      if newer[page] is some(at) { chip.at(at.home, at.page) is not none }
+    }
+  }
+
   claim chip.has_only_changed(new_home, first, end, old chip)
+  claim if chip.is_truthful {
+    (old chip).is_truthful and every page in first..end {
+      chip.at(new_home, page) == newest(old chip, newer[page], old_home, page)
+    }
+  }
+
   claim Flash.copy_page.calls.size == result and 0 <= result <= pages - first
 
   var copies = 0
   for page in first..end {
     invariant Flash.copy_page.calls.size == copies and 0 <= copies <= page - first
     invariant chip.has_only_changed(new_home, first, page, old chip)
+    invariant if chip.is_truthful {
+      (old chip).is_truthful and every done in first..page {
+        chip.at(new_home, done) == newest(old chip, newer[done], old_home, done)
+      }
+    }
 
     source = newer[page]?.address() else Address { block: old_home, page }
     if newer[page] is none and not chip.is_programmed(source) { continue }
@@ -302,13 +362,20 @@ fn copy_pages<blocks, pages>(
   copies
 }
 
+spec fn newest<blocks, pages>(
+  chip: Chip<blocks, pages>,
+  newer: LogPage?,
+  home: u16,
+  page: Int,
+) -> Contents {
+  if newer is some(at) { chip.at(at.home, at.page) } else { chip.at(home, page) }
+}
+
 // Takes all of a block's sectors out of the logs, in one pass, and returns the page that had each.
 fn Layout.take_from_logs<blocks, pages, logs>(edit self, block: Size) -> [LogPage?; pages] {
   proved require block < blocks
   claim @has_given_up(block, old self)
-  claim every position in 0..pages {
-    if result[position] is some(at) { (old self).has_at(at, block * pages + position) }
-  }
+  claim (old self).lists_block(block, result)
 
   var found: [LogPage?; pages] = [none; pages]
   for log, edit log_block in @log_blocks {
@@ -317,6 +384,14 @@ fn Layout.take_from_logs<blocks, pages, logs>(edit self, block: Size) -> [LogPag
     }
 
     invariant every left in log..logs { identical(@log_blocks[left], (old @log_blocks)[left]) }
+    invariant every done in 0..log {
+      every page in 0..pages {
+        if (old @log_blocks)[done].sector_at(page) is some(sector) and sector / pages == block {
+          found[sector % pages] is not none
+        }
+      }
+    }
+
     invariant every position in 0..pages {
       if found[position] is some(at) { (old self).has_at(at, block * pages + position) }
     }

@@ -9,6 +9,7 @@ pub spec fn Layout.is_valid<blocks, pages, logs>(self) -> Bool {
     and @has_no_sector_twice()
     and @has_distinct_homes()
     and @is_erased_ahead()
+    and @keeps_latest()
 }
 
 // The logs have only sectors of the card, which the other tables know of.
@@ -68,6 +69,58 @@ spec fn Layout.is_erased_ahead<blocks, pages, logs>(self) -> Bool {
     and @chip.is_erased_from(@spare, 0)
 }
 
+// Each sector's latest write is in the log page that's mapped to it, or at home if there's none.
+spec fn Layout.keeps_latest<blocks, pages, logs>(self) -> Bool {
+  if @chip.is_truthful { @logs_have_latest() and @homes_have_the_rest() }
+}
+
+spec fn Layout.logs_have_latest<blocks, pages, logs>(self) -> Bool {
+  every log in 0..logs {
+    every page in 0..pages {
+      if @log_blocks[log].sector_at(page) is some(sector) {
+        @latest_write(sector) is not none
+          and @chip.at(@log_blocks[log].home, page) == @latest_write(sector)
+      }
+    }
+  }
+}
+
+spec fn Layout.homes_have_the_rest<blocks, pages, logs>(self) -> Bool {
+  every block in 0..blocks {
+    every position in 0..pages {
+      @chip.at(@logical_blocks[block].home, position) == @latest[block][position]
+        or @is_in_a_log(block * pages + position)
+    }
+  }
+}
+
+spec fn Layout.is_in_a_log<blocks, pages, logs>(self, sector: Int) -> Bool {
+  opaque
+
+  any log in 0..logs {
+    any page in 0..pages { @log_blocks[log].sector_at(page) == sector }
+  }
+}
+
+// What was last written to a sector, or none if nothing has been.
+pub spec fn Layout.latest_write<blocks, pages, logs>(self, sector: Int) -> Contents {
+  if 0 <= sector < blocks * pages { @latest[sector / pages][sector % pages] } else { none }
+}
+
+// The latest writes once there's been one more.
+pub spec fn Layout.latest_after<blocks, pages, logs>(
+  self,
+  sector: Size,
+  contents: [u8],
+) -> [[Contents; pages]; blocks] {
+  require sector < blocks * pages
+
+  @latest.with_item_at(
+    sector / pages,
+    @latest[sector / pages].with_item_at(sector % pages, contents),
+  )
+}
+
 // Whether the logs are as they were before, but for the sectors of one block.
 spec fn Layout.has_given_up<blocks, pages, logs>(
   self,
@@ -90,9 +143,85 @@ pub spec fn Layout.has_emptied<blocks, pages, logs>(
   }
 }
 
+// Whether it's had no write since, and its chip hasn't been cleared of a wrong answer.
+pub spec fn Layout.has_same_writes<blocks, pages, logs>(
+  self,
+  before: Layout<blocks, pages, logs>,
+) -> Bool {
+  @latest == before.latest and (before.chip.is_truthful or not @chip.is_truthful)
+}
+
 // Whether a page of a log has a sector.
 spec fn Layout.has_at<blocks, pages, logs>(self, at: LogPage, sector: Int) -> Bool {
   at.page < pages and any log in 0..logs {
     @log_blocks[log].home == at.home and @log_blocks[log].sector_at(at.page) == sector
+  }
+}
+
+// Whether `newer` has a log page for each sector of a block that's in a log, and for no other.
+spec fn Layout.lists_block<blocks, pages, logs>(
+  self,
+  block: Int,
+  newer: [LogPage?; pages],
+) -> Bool {
+  (every position in 0..pages {
+    if newer[position] is some(at) { @has_at(at, block * pages + position) }
+  })
+    and every log in 0..logs {
+      every page in 0..pages {
+        if @log_blocks[log].sector_at(page) is some(sector) and sector / pages == block {
+          newer[sector % pages] is not none
+        }
+      }
+    }
+}
+
+// Whether a block of the chip has a logical block's first sectors, and nothing else that's needed.
+spec fn Layout.can_be_home<blocks, pages, logs>(self, block: Size, home: u16, size: Size) -> Bool {
+  require block < blocks, size <= pages
+
+  home <= blocks + logs
+    and @chip.is_erased_from(home, size)
+    and (every other in 0..blocks { @logical_blocks[other].home != home })
+    and (every log in 0..logs {
+      if @log_blocks[log].home == home { @log_blocks[log].ordered_block() == block }
+    })
+    and if @chip.is_truthful {
+      every page in 0..size { @chip.at(home, page) == @latest[block][page] }
+    }
+}
+
+// A sector stays in its log unless its block is the one that moves.
+proof fn stays_in_a_log<blocks, pages, logs>(
+  before: Layout<blocks, pages, logs>,
+  after: Layout<blocks, pages, logs>,
+  moved: Int,
+) {
+  require every log in 0..logs {
+    every page in 0..pages {
+      after.log_blocks[log].sector_at(page) == before.log_blocks[log].kept_at(page, moved)
+    }
+  }
+
+  claim every block in 0..blocks {
+    every position in 0..pages {
+      if block != moved and before.is_in_a_log(block * pages + position) {
+        after.is_in_a_log(block * pages + position)
+      }
+    }
+  }
+}
+
+proof fn newest_is_latest<blocks, pages, logs>(
+  layout: Layout<blocks, pages, logs>,
+  block: Size,
+  newer: [LogPage?; pages],
+) {
+  require block < blocks, layout.keeps_latest(), layout.lists_block(block, newer)
+  claim if layout.chip.is_truthful {
+    every page in 0..pages {
+      newest(layout.chip, newer[page], layout.logical_blocks[block].home, page)
+        == layout.latest[block][page]
+    }
   }
 }

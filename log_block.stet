@@ -126,6 +126,13 @@ pub fn LogBlock.supersede<pages>(edit self, page: Size) {
   @is_in_order = false
 }
 
+// Whether no page before `end` has a sector's latest write.
+pub spec fn LogBlock.is_stale_before<pages>(self, end: Size) -> Bool {
+  require end <= pages
+
+  every page in 0..end { @sector_at(page) is none }
+}
+
 // What a page has once a block's sectors have been taken out.
 pub spec fn LogBlock.kept_at<pages>(self, page: Size, block: Int) -> Size? {
   require page < pages
