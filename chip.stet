@@ -9,6 +9,31 @@ import ./flash { Address, Flash, erased_byte }
 // What a page was programmed with, or none if it's erased.
 pub type Contents = List<u8>?
 
+spec fn erased_pages<pages>() -> [Contents; pages] {
+  opaque
+
+  claim every page in 0..pages { result[page] is none }
+
+  [none; pages]
+}
+
+spec fn erased_blocks<pages>(count: Size) -> List<[Contents; pages]> {
+  opaque
+
+  claim result.size == count and every block in 0..count { result[block] == erased_pages<pages>() }
+
+  range_list(0, count).map(_ => erased_pages<pages>())
+}
+
+pub fn all_erased<blocks, pages>() -> ProofOnly<[[Contents; pages]; blocks]> {
+  claim every block in 0..blocks {
+    every page in 0..pages { result[block][page] is none }
+  }
+
+  // The prover would go through the items of `[[none; pages]; blocks]` one by one.
+  proof_only(erased_blocks<pages>(blocks))
+}
+
 // The chip's first `blocks` blocks.
 pub unique type Chip<blocks, pages> {
   contents: ProofOnly<[[Contents; pages]; blocks]>,
@@ -74,7 +99,7 @@ pub fn Chip.format<blocks, pages>() -> Chip<blocks, pages> {
     Flash.erase(block)
   }
 
-  Chip { contents: proof_only([[none; pages]; blocks]), is_truthful: proof_only(true) }
+  Chip { contents: all_erased<blocks, pages>(), is_truthful: proof_only(true) }
 }
 
 pub fn Chip.is_programmed<blocks, pages>(edit self, address: Address) -> Bool {
@@ -131,5 +156,5 @@ pub fn Chip.erase<blocks, pages>(edit self, block: Size) {
   claim @is_truthful == old @is_truthful
 
   Flash.erase(block)
-  @contents = proof_only(@contents.with_item_at(block, [none; pages]))
+  @contents = proof_only(@contents.with_item_at(block, erased_pages<pages>()))
 }

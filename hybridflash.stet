@@ -71,6 +71,13 @@ pub spec fn Mapping.latest_write<blocks, pages, logs>(self, sector: Int) -> Cont
 // For claims: whether the chip has always been right about which of its pages are programmed.
 pub spec fn Mapping.chip_is_truthful<blocks, pages, logs>(self) -> Bool { @layout.chip.is_truthful }
 
+// For claims: how many copies it takes to merge a log, as layout_rules.stet works that out.
+pub spec fn Mapping.copies_to_merge<blocks, pages, logs>(self, log: Size) -> Int {
+  require log < logs
+
+  @layout.copies_to_merge(log)
+}
+
 // Erases the first `blocks + logs + 1` blocks of the chip, and returns the map of a blank card.
 pub fn Mapping.format<blocks, pages, logs>() -> Mapping<blocks, pages, logs> fails WrongChip
     uses Flash {
@@ -133,6 +140,13 @@ pub fn Mapping.write<blocks, pages, logs>(edit self, sector: Int, contents: [u8]
   claim never uses Flash except [Chip.is_programmed, Chip.program, Chip.copy_page, Chip.erase]
   claim Chip.format never called
 
+  // A write only copies in order to merge one log, and no other log would have taken fewer copies.
+  claim Layout.merge.calls.size == Int(succeeds and result.merge is not none)
+  claim if succeeds and result.merge is none { result.copies == 0 and result.erasures == 0 }
+  claim if succeeds and result.merge is not none and @chip_is_truthful() {
+    every log in 0..logs { result.copies <= (old self).copies_to_merge(log) }
+  }
+
   claim if succeeds and result.merge == :promoted { result.copies == 0 and result.erasures == 1 }
   claim if succeeds { result.copies <= pages * pages }
   claim terminates
@@ -194,9 +208,19 @@ fn Mapping.log_with_room<blocks, pages, logs>(self, sector: Size) -> Size? {
 fn Mapping.cheapest_log<blocks, pages, logs>(self) -> Size {
   claim result < logs
   claim every log in 0..logs { @layout.copies_needed(result) <= @layout.copies_needed(log) }
+  claim if @chip_is_truthful() {
+    every log in 0..logs { @copies_to_merge(result) <= @copies_to_merge(log) }
+  }
 
   var cheapest: Size = 0, fewest = @layout.copies_needed(0)
   for log in 1..logs {
+    invariant cheapest < log and fewest == @layout.copies_needed(cheapest)
+    invariant every done in 0..log { fewest <= @layout.copies_needed(done) }
+    invariant if @chip_is_truthful() {
+      fewest == @copies_to_merge(cheapest)
+        and every done in 0..log { fewest <= @copies_to_merge(done) }
+    }
+
     copies = @layout.copies_needed(log)
     if copies < fewest { (cheapest, fewest) = (log, copies) }
   }

@@ -7,7 +7,7 @@
 part layout_rules
 
 import ./block_set { BlockSet }
-import ./chip { Chip, Contents }
+import ./chip { Chip, Contents, all_erased }
 import ./flash { Address, Flash }
 import ./hybridflash { Merge, Report }
 import ./log_block { LogBlock, LogPage }
@@ -17,17 +17,6 @@ type LogicalBlock<pages> {
   extent: u8 = 0,   // One more than the highest position that has ever been written.
   written: u8 = 0,  // How many of its sectors have ever been written.
 } where extent <= pages and written <= pages and pages <= 255
-
-// Only a chip that misreports its pages could have more writes counted than a block has sectors.
-fn LogicalBlock.count_first_write<pages>(edit self) {
-  if @written < pages { @written += 1 }
-}
-
-fn LogicalBlock.extend_to<pages>(edit self, position: Size) {
-  require position < pages
-
-  @extent = max(@extent, u8(position + 1))
-}
 
 pub type Layout<blocks, pages, logs> {
   logical_blocks: [LogicalBlock<pages>; blocks],
@@ -56,14 +45,31 @@ pub fn Layout.format<blocks, pages, logs>() -> Layout<blocks, pages, logs> {
     logged: BlockSet<blocks>.new(),
     spare: u16(blocks + logs),
     chip: Chip<blocks + logs + 1, pages>.format(),
-    latest: proof_only([[none; pages]; blocks]),
+    latest: all_erased<blocks, pages>(),
   }
 
-  for block in 0..blocks { layout.logical_blocks[block].home = u16(block) }
+  for block, edit logical in layout.logical_blocks {
+    invariant every other in 0..blocks {
+      layout.logical_blocks[other]
+        == LogicalBlock<pages> { home: if other < block { u16(other) } else { 0 } }
+    }
+
+    logical.home = u16(block)
+  }
+
   for log in 0..logs {
+    invariant every done in 0..log {
+      layout.log_blocks[done].is_empty() and layout.log_blocks[done].home == blocks + done
+    }
+
     layout.log_blocks[log] = LogBlock<pages>.new(u16(blocks + log))
   }
 
+  prove every block in 0..blocks {
+    every position in 0..pages { layout.latest[block][position] is none }
+  }
+
+  prove layout.homes_have_the_rest()
   layout
 }
 
@@ -112,50 +118,116 @@ pub fn Layout.fits_at_home<blocks, pages, logs>(self, sector: Size) -> Bool {
 
 pub fn Layout.write_at_home<blocks, pages, logs>(edit self, sector: Size, contents: [u8]) {
   proved require sector < blocks * pages, @is_valid(), @fits_at_home(sector)
-  claim @is_valid() and identical(@log_blocks, old @log_blocks)
-  claim @latest == (old self).latest_after(sector, contents)
+  claim @is_valid() and @has_one_more_write(sector, contents, old self)
+  claim identical(@log_blocks, old @log_blocks)
 
+  proof nothing_past_extent(self, sector / pages, 0)
   @chip.program(@home_address(sector), contents)
-  @logical_blocks[sector / pages].count_first_write()
-  @logical_blocks[sector / pages].extend_to(sector % pages)
-  @latest = proof_only(@latest_after(sector, contents))
+  @note_write(sector, contents, true)
+  proof stays_in_a_log(old self, self, -1)
+  prove if @chip.is_truthful { @logs_have_latest() }
+  prove if @chip.is_truthful { @homes_have_the_rest() }
 }
 
 pub fn Layout.append<blocks, pages, logs>(edit self, log: Size, sector: Size, contents: [u8]) {
   proved require log < logs and not @log_blocks[log].is_full()
   proved require sector < blocks * pages, @is_valid()
-  claim @is_valid()
+  claim @is_valid() and @has_one_more_write(sector, contents, old self)
   claim @log_blocks[log].size == (old @log_blocks)[log].size + 1
   claim every other in 0..logs {
     other == log or @log_blocks[other].has_only_lost((old @log_blocks)[other])
   }
 
-  claim @latest == (old self).latest_after(sector, contents)
+  is_first = @map_to_log(log, sector) and not @chip.is_programmed(@home_address(sector))
+  prove if @chip.is_truthful { is_first == ((old self).latest_write(sector) is none) }
+  @chip.program(Address { block: @log_blocks[log].home, page: @log_blocks[log].size - 1 }, contents)
+  @note_write(sector, contents, is_first)
+  proof joins_a_log(old self, self, log, sector)
+  prove if @chip.is_truthful { @logs_have_latest() }
+  prove if @chip.is_truthful { @homes_have_the_rest() }
+}
 
-  if @find_in_logs(sector) is some((old_log, old_page)) {
-    @log_blocks[old_log].supersede(old_page)
-  } else if not @chip.is_programmed(@home_address(sector)) {
-    @logical_blocks[sector / pages].count_first_write()
+// Maps a sector to a log's next page. Returns true if it wasn't in any log before.
+fn Layout.map_to_log<blocks, pages, logs>(edit self, log: Size, sector: Size) -> Bool {
+  proved require log < logs and not @log_blocks[log].is_full()
+  proved require sector < blocks * pages, @is_valid()
+  claim @has_mapped(log, sector, old self) and result == not (old self).is_in_a_log(sector)
+  claim every block in 0..blocks {
+    @logged.has(block) == (block == sector / pages or (old @logged).has(block))
   }
 
-  page = @log_blocks[log].append(sector)
-  @chip.program(Address { block: @log_blocks[log].home, page }, contents)
+  claim @log_blocks[log].size == (old @log_blocks)[log].size + 1
+    and @log_blocks[log].home == (old @log_blocks)[log].home
+  claim every other in 0..logs {
+    other == log or @log_blocks[other].has_only_lost((old @log_blocks)[other])
+  }
+
+  earlier = @find_in_logs(sector)
+  if earlier is some((old_log, old_page)) { @log_blocks[old_log].supersede(old_page) }
+  _ = @log_blocks[log].append(sector)
   @logged.add(sector / pages)
-  @logical_blocks[sector / pages].extend_to(sector % pages)
-  @latest = proof_only(@latest_after(sector, contents))
+  earlier is none
+}
+
+// Brings a block's extent and count up to date with a write, which may be its sector's first.
+fn Layout.note_write<blocks, pages, logs>(edit self, sector: Size, contents: [u8], is_first: Bool) {
+  proved require sector < blocks * pages, @counts_are_right()
+  proved require if @chip.is_truthful { is_first == (@latest_write(sector) is none) }
+  claim @has_one_more_write(sector, contents, old self) and @counts_are_right()
+  claim every block in 0..blocks {
+    before = (old @logical_blocks)[block]
+    @logical_blocks[block].home == before.home
+      and @logical_blocks[block].extent
+        == max(before.extent, if block == sector / pages { sector % pages + 1 } else { 0 })
+  }
+
+  claim every block in 0..blocks {
+    every position in 0..pages {
+      @latest[block][position]
+        == if block * pages + position == sector {
+          contents
+        } else {
+          (old @latest)[block][position]
+        }
+    }
+  }
+
+  block = sector / pages
+  position = sector % pages
+  @latest = proof_only(@latest.with_item_at(block, @latest[block].with_item_at(position, contents)))
+  prove count_written(@latest[block])
+    == count_written((old @latest)[block]) + Int((old @latest)[block][position] is none)
+  prove count_written(@latest[block]) <= pages
+
+  edit logical = @logical_blocks[block]
+  logical.extent = max(logical.extent, u8(position + 1))
+
+  // Only a chip that misreports its pages could have more first writes than a block has sectors.
+  if is_first and logical.written < pages { logical.written += 1 }
 }
 
 // How many pages would be copied if a log were merged now.
 pub fn Layout.copies_needed<blocks, pages, logs>(self, log: Size) -> Int {
   proved require log < logs, @is_valid()
+  claim if @chip.is_truthful { result == @copies_to_merge(log) }
 
   log_block = @log_blocks[log]
   if log_block.ordered_block() is some(block) {
+    proof rest_of_block(self, log, block)
     return Int(@logical_blocks[block].written) - log_block.size
   }
 
   var counted = BlockSet<blocks>.new(), copies = 0
+  proof gathering_starts_at_zero(@latest, log_block)
   for page in 0..pages {
+    invariant 0 <= copies <= page * pages
+    invariant every block in 0..blocks {
+      counted.has(block) == log_block.has_block_before(block, page)
+    }
+
+    invariant if @chip.is_truthful { copies == copies_to_gather(@latest, log_block, page) }
+
+    proof gathering_one_more_page(@latest, log_block, page)
     sector = log_block.sector_at(page) else continue
     block = sector / pages
     if not counted.has(block) { copies += @logical_blocks[block].written }
@@ -173,6 +245,9 @@ pub fn Layout.merge<blocks, pages, logs>(edit self, log: Size) -> Report {
   claim if result.merge == :promoted { result.copies == 0 and result.erasures == 1 }
   claim result.copies <= pages * pages
   claim @has_same_writes(old self)
+  claim if @chip.is_truthful { result.copies == (old self).copies_to_merge(log) }
+  claim result.merge is not none
+    and (result.merge == :promoted) == (old @log_blocks)[log].can_be_promoted()
 
   if @log_blocks[log].ordered_block() is some(block) { @complete(log, block) } else { @gather(log) }
 }
@@ -185,12 +260,14 @@ fn Layout.complete<blocks, pages, logs>(edit self, log: Size, block: Size) -> Re
   claim result.merge == if (old @log_blocks)[log].is_full() { :promoted } else { :completed }
   claim result.copies <= pages - (old @log_blocks)[log].size and result.erasures == 1
   claim @has_same_writes(old self)
+  claim if @chip.is_truthful { result.copies == (old self).copies_to_merge(log) }
 
+  proof rest_of_block(self, log, block)
   merge: Merge = if @log_blocks[log].is_full() { :promoted } else { :completed }
   old_home = @logical_blocks[block].home
   copies = @move_block(block, @log_blocks[log].home, @log_blocks[log].size)
   spec moved = self
-  prove @log_blocks[log].is_stale_before(pages)
+  prove @log_blocks[log].is_stale()
   @log_blocks[log] = LogBlock<pages>.new(old_home)
   proof stays_in_a_log(moved, self, -1)
   prove @keeps_latest()
@@ -201,19 +278,25 @@ fn Layout.complete<blocks, pages, logs>(edit self, log: Size, block: Size) -> Re
 // None of those blocks has an ordered log that this would spoil, since that log would have been
 // cheaper.
 fn Layout.gather<blocks, pages, logs>(edit self, log: Size) -> Report {
+  spec before = (old @log_blocks)[log]
+
   proved require log < logs, @is_valid()
-  claim @is_valid() and @has_emptied(log, old self)
+  claim @is_valid() and @has_emptied(log, old self) and @has_same_writes(old self)
   claim Flash.copy_page.calls.size == result.copies and Flash.erase.calls.size == result.erasures
   claim result.merge == :gathered and result.copies <= pages * pages
-  claim @has_same_writes(old self)
+  claim if @chip.is_truthful { result.copies == copies_to_gather(@latest, before, pages) }
 
   var copies = 0, moved = 0
+  proof gathering_starts_at_zero(@latest, before)
   for page in 0..pages {
     invariant Flash.copy_page.calls.size == copies and Flash.erase.calls.size == moved
     invariant 0 <= copies <= page * pages and 0 <= moved <= page
     invariant @is_valid() and @has_same_writes(old self)
-    invariant @log_blocks[log].is_stale_before(page)
     invariant every other in 0..logs { @log_blocks[other].has_only_lost((old @log_blocks)[other]) }
+    invariant @log_blocks[log].is_gathered_up_to(page, before)
+    invariant if @chip.is_truthful { copies == copies_to_gather(@latest, before, page) }
+
+    proof gathering_one_more_page(@latest, before, page)
 
     // Moving a block supersedes its other pages in this log, so no block is moved twice.
     sector = @log_blocks[log].sector_at(page) else continue
@@ -226,7 +309,7 @@ fn Layout.gather<blocks, pages, logs>(edit self, log: Size) -> Report {
 }
 
 fn Layout.erase_log<blocks, pages, logs>(edit self, log: Size) {
-  proved require log < logs and @log_blocks[log].is_stale_before(pages), @is_valid()
+  proved require log < logs and @log_blocks[log].is_stale(), @is_valid()
   claim @is_valid() and @log_blocks[log].is_empty()
   claim every other in 0..logs {
     other == log or identical(@log_blocks[other], (old @log_blocks)[other])
@@ -246,6 +329,7 @@ fn Layout.move_to_spare<blocks, pages, logs>(edit self, block: Size) -> Int {
   claim @is_valid() and @has_given_up(block, old self)
   claim Flash.copy_page.calls.size == result and Flash.erase.calls.size == 1
   claim 0 <= result <= pages
+  claim if @chip.is_truthful { result == count_written(@latest[block]) }
   claim @has_same_writes(old self)
 
   old_home = @logical_blocks[block].home
@@ -274,6 +358,7 @@ fn Layout.move_block<blocks, pages, logs>(
     == (old @logical_blocks).with_item_at(block, LogicalBlock { ..before, home: new_home })
   claim @spare == old @spare and @has_same_writes(old self)
   claim @keeps_latest()
+  claim if @chip.is_truthful { result == count_written(@latest[block][first_missing..]) }
   claim @chip.is_erased_from(before.home, 0) and @chip.is_erased_from(new_home, before.extent)
   claim every other in 0..=blocks + logs {
     every page in 0..pages {
@@ -289,7 +374,16 @@ fn Layout.move_block<blocks, pages, logs>(
   newer = @take_from_logs(block)
   LogicalBlock { home: old_home, extent, .. } = @logical_blocks[block]
   proof newest_is_latest(old self, block, newer)
-  copies = copy_pages(edit @chip, newer, old_home, new_home, first_missing, extent)
+  proof nothing_past_extent(old self, block, first_missing)
+  copies = copy_pages(
+    edit @chip,
+    newer,
+    old_home,
+    new_home,
+    first_missing,
+    extent,
+    proof_only(@latest[block]),
+  )
   @logical_blocks[block].home = new_home
   @logged.remove(block)
   @chip.erase(old_home)
@@ -320,8 +414,9 @@ fn copy_pages<blocks, pages>(
   new_home: u16,
   first: Size,
   end: Size,
+  latest: ProofOnly<[Contents; pages]>,
 ) -> Int {
-  require first <= pages, end <= pages
+  require first <= end <= pages
   proved require old_home < blocks and new_home < blocks and chip.is_erased_from(new_home, first)
   proved require every page in 0..pages {
     if newer[page] is some(at) { at.home < blocks and at.page < pages }
@@ -334,11 +429,15 @@ fn copy_pages<blocks, pages>(
     }
   }
 
+  proved require if chip.is_truthful {
+    every page in 0..pages { newest(chip, newer[page], old_home, page) == latest[page] }
+  }
+
   claim chip.has_only_changed(new_home, first, end, old chip)
   claim if chip.is_truthful {
-    (old chip).is_truthful and every page in first..end {
-      chip.at(new_home, page) == newest(old chip, newer[page], old_home, page)
-    }
+    (old chip).is_truthful
+      and result == count_written(latest[first..end])
+      and every page in first..end { chip.at(new_home, page) == latest[page] }
   }
 
   claim Flash.copy_page.calls.size == result and 0 <= result <= pages - first
@@ -348,9 +447,9 @@ fn copy_pages<blocks, pages>(
     invariant Flash.copy_page.calls.size == copies and 0 <= copies <= page - first
     invariant chip.has_only_changed(new_home, first, page, old chip)
     invariant if chip.is_truthful {
-      (old chip).is_truthful and every done in first..page {
-        chip.at(new_home, done) == newest(old chip, newer[done], old_home, done)
-      }
+      (old chip).is_truthful
+        and copies == count_written(latest[first..page])
+        and every done in first..page { chip.at(new_home, done) == latest[done] }
     }
 
     source = newer[page]?.address() else Address { block: old_home, page }

@@ -10,6 +10,7 @@ pub spec fn Layout.is_valid<blocks, pages, logs>(self) -> Bool {
     and @has_distinct_homes()
     and @is_erased_ahead()
     and @keeps_latest()
+    and @counts_are_right()
 }
 
 // The logs have only sectors of the card, which the other tables know of.
@@ -102,23 +103,89 @@ spec fn Layout.is_in_a_log<blocks, pages, logs>(self, sector: Int) -> Bool {
   }
 }
 
+spec fn Layout.counts_are_right<blocks, pages, logs>(self) -> Bool {
+  if @chip.is_truthful {
+    every block in 0..blocks {
+      @logical_blocks[block].written == count_written(@latest[block])
+    }
+  }
+}
+
+spec fn count_written(sectors: [Contents]) -> Int {
+  sectors.count(contents => contents is not none)
+}
+
+// The copies that merging a log takes, going by what's been written and not by the layout's counts.
+// A log that has the start of a block needs the rest of it. Any other needs the whole of each block
+// that it has a sector of. Sectors that were never written are left out.
+pub spec fn Layout.copies_to_merge<blocks, pages, logs>(self, log: Size) -> Int {
+  opaque
+
+  require log < logs
+  claim result >= 0
+
+  log_block = @log_blocks[log]
+  if log_block.ordered_block() is some(block) and block < blocks {
+    count_written(@latest[block][log_block.size..])
+  } else {
+    copies_to_gather(@latest, log_block, pages)
+  }
+}
+
+// How many sectors have been written in the blocks that a log has in its pages before `end`.
+spec fn copies_to_gather<blocks, pages>(
+  latest: [[Contents; pages]; blocks],
+  log_block: LogBlock<pages>,
+  end: Int,
+) -> Int {
+  opaque
+
+  claim result >= 0
+
+  range_list(0, blocks).sum(block => if log_block.has_block_before(block, end) {
+    count_written(latest[block])
+  } else {
+    0
+  })
+}
+
 // What was last written to a sector, or none if nothing has been.
 pub spec fn Layout.latest_write<blocks, pages, logs>(self, sector: Int) -> Contents {
   if 0 <= sector < blocks * pages { @latest[sector / pages][sector % pages] } else { none }
 }
 
-// The latest writes once there's been one more.
-pub spec fn Layout.latest_after<blocks, pages, logs>(
+// Whether one sector has been written since, and no other.
+pub spec fn Layout.has_one_more_write<blocks, pages, logs>(
   self,
-  sector: Size,
+  sector: Int,
   contents: [u8],
-) -> [[Contents; pages]; blocks] {
-  require sector < blocks * pages
+  before: Layout<blocks, pages, logs>,
+) -> Bool {
+  (before.chip.is_truthful or not @chip.is_truthful) and every other in 0..blocks * pages {
+    @latest_write(other) == if other == sector { contents } else { before.latest_write(other) }
+  }
+}
 
-  @latest.with_item_at(
-    sector / pages,
-    @latest[sector / pages].with_item_at(sector % pages, contents),
-  )
+// Whether a log's next page has been mapped to a sector, in place of any page that had it before.
+spec fn Layout.has_mapped<blocks, pages, logs>(
+  self,
+  log: Int,
+  sector: Size,
+  before: Layout<blocks, pages, logs>,
+) -> Bool {
+  every other in 0..logs {
+    every page in 0..pages {
+      held = before.log_blocks[other].sector_at(page)
+      @log_blocks[other].sector_at(page)
+        == if other == log and page == before.log_blocks[other].size {
+          sector
+        } else if held == sector {
+          none
+        } else {
+          held
+        }
+    }
+  }
 }
 
 // Whether the logs are as they were before, but for the sectors of one block.
@@ -212,6 +279,23 @@ proof fn stays_in_a_log<blocks, pages, logs>(
   }
 }
 
+proof fn joins_a_log<blocks, pages, logs>(
+  before: Layout<blocks, pages, logs>,
+  after: Layout<blocks, pages, logs>,
+  log: Size,
+  sector: Size,
+) {
+  require log < logs, not before.log_blocks[log].is_full(), after.has_mapped(log, sector, before)
+  claim every block in 0..blocks {
+    every position in 0..pages {
+      other = block * pages + position
+      if other == sector or before.is_in_a_log(other) { after.is_in_a_log(other) }
+    }
+  }
+
+  prove after.log_blocks[log].sector_at(before.log_blocks[log].size) == sector
+}
+
 proof fn newest_is_latest<blocks, pages, logs>(
   layout: Layout<blocks, pages, logs>,
   block: Size,
@@ -223,5 +307,93 @@ proof fn newest_is_latest<blocks, pages, logs>(
       newest(layout.chip, newer[page], layout.logical_blocks[block].home, page)
         == layout.latest[block][page]
     }
+  }
+}
+
+proof fn gathering_starts_at_zero<blocks, pages>(
+  latest: [[Contents; pages]; blocks],
+  log_block: LogBlock<pages>,
+) {
+  claim copies_to_gather(latest, log_block, 0) == 0
+
+  unfold copies_to_gather(latest, log_block, 0)
+  sum_bounds(
+    range_list(0, blocks),
+    block => if log_block.has_block_before(block, 0) { count_written(latest[block]) } else { 0 },
+    0,
+    0,
+  )
+}
+
+// A page adds its block's sectors, unless an earlier page is of the same block.
+proof fn gathering_one_more_page<blocks, pages>(
+  latest: [[Contents; pages]; blocks],
+  log_block: LogBlock<pages>,
+  page: Size,
+) {
+  require blocks >= 1,
+    page < pages,
+    if log_block.sector_at(page) is some(sector) { sector < blocks * pages }
+  claim copies_to_gather(latest, log_block, page + 1) - copies_to_gather(latest, log_block, page)
+    == if log_block.sector_at(page) is some(sector)
+        and not log_block.has_block_before(sector / pages, page) {
+          count_written(latest[sector / pages])
+        } else {
+          0
+        }
+
+  unfold copies_to_gather(latest, log_block, page)
+  unfold copies_to_gather(latest, log_block, page + 1)
+  sum_differs_at(
+    range_list(0, blocks),
+    (log_block.sector_at(page) else 0) / pages,
+    block => if log_block.has_block_before(block, page) { count_written(latest[block]) } else { 0 },
+    block => if log_block.has_block_before(block, page + 1) {
+      count_written(latest[block])
+    } else {
+      0
+    },
+  )
+}
+
+// An ordered log's sectors have all been written.
+proof fn rest_of_block<blocks, pages, logs>(
+  layout: Layout<blocks, pages, logs>,
+  log: Size,
+  block: Size,
+) {
+  require log < logs, layout.is_valid(), layout.log_blocks[log].ordered_block() == block
+  claim block < blocks and layout.log_blocks[log].size <= layout.logical_blocks[block].extent
+  claim if layout.chip.is_truthful {
+    layout.copies_to_merge(log) == count_written(layout.latest[block]) - layout.log_blocks[log].size
+  }
+
+  size = Int(layout.log_blocks[log].size)
+  prove layout.log_blocks[log].sector_at(size - 1) == block * pages + size - 1
+  if layout.chip.is_truthful {
+    prove every page in 0..size { layout.latest[block][page] is not none } by {
+      prove layout.log_blocks[log].sector_at(page) == block * pages + page
+    }
+
+    prove count_written(layout.latest[block][..size]) == size
+    prove count_written(layout.latest[block]) == size + count_written(layout.latest[block][size..])
+  }
+}
+
+proof fn nothing_past_extent<blocks, pages, logs>(
+  layout: Layout<blocks, pages, logs>,
+  block: Size,
+  first: Size,
+) {
+  require block < blocks, layout.is_valid(), first <= layout.logical_blocks[block].extent
+
+  spec extent = Int(layout.logical_blocks[block].extent)
+  spec sectors = layout.latest[block]
+  claim if layout.chip.is_truthful {
+    every page in extent..pages { sectors[page] is none }
+  }
+
+  claim if layout.chip.is_truthful {
+    count_written(sectors[first..]) == count_written(sectors[first..extent])
   }
 }

@@ -78,11 +78,18 @@ pub fn LogBlock.find<pages>(self, sector: Size) -> Size? {
   if @is_empty() { none } else { @sectors.find(u32(sector)) }
 }
 
+// Whether a page before `end` has the latest write of a sector of a block.
+pub spec fn LogBlock.has_block_before<pages>(self, block: Int, end: Int) -> Bool {
+  any page in 0..pages {
+    page < end and @sector_at(page) is some(sector) and sector / pages == block
+  }
+}
+
 // Whether it has the latest write of any sector of a block. It has no branches, so that it's far
 // quicker than looking at each page.
 pub fn LogBlock.has_block<pages>(self, block: Size) -> Bool {
   require (block + 1) * pages <= no_sector
-  claim result == any page in 0..pages { @sector_at(page) is some(held) and held / pages == block }
+  claim result == @has_block_before(block, pages)
 
   first = u32(block * pages)
 
@@ -126,11 +133,22 @@ pub fn LogBlock.supersede<pages>(edit self, page: Size) {
   @is_in_order = false
 }
 
-// Whether no page before `end` has a sector's latest write.
-pub spec fn LogBlock.is_stale_before<pages>(self, end: Size) -> Bool {
-  require end <= pages
+// Whether no page has a sector's latest write.
+pub spec fn LogBlock.is_stale<pages>(self) -> Bool {
+  every page in 0..pages { @sector_at(page) is none }
+}
 
-  every page in 0..end { @sector_at(page) is none }
+// Whether it's as it was before, but for the blocks that it had in its pages before `end`.
+pub spec fn LogBlock.is_gathered_up_to<pages>(self, end: Int, before: LogBlock<pages>) -> Bool {
+  every page in 0..pages {
+    @sector_at(page)
+      == if before.sector_at(page) is some(sector)
+          and not before.has_block_before(sector / pages, end) {
+            sector
+          } else {
+            none
+          }
+  }
 }
 
 // What a page has once a block's sectors have been taken out.
