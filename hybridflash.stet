@@ -14,7 +14,7 @@ must only panic explicitly
 
 import ./chip { Chip, Contents, is_reading_of }
 import ./flash { Flash }
-import ./layout { Layout }
+import ./layout { Layout, completing_is_cheaper, one_ordered_log_each }
 
 // How a log was merged.
 // - promoted: it had a whole block in order, and became that block's home.
@@ -78,6 +78,16 @@ pub spec fn Mapping.copies_to_merge<blocks, pages, logs>(self, log: Size) -> Int
   @layout.copies_to_merge(log)
 }
 
+// For claims: whether a log holds a block's first `count` sectors in order, and nothing else.
+pub spec fn Mapping.has_run<blocks, pages, logs>(self, log: Size, block: Int, count: Int) -> Bool {
+  log < logs and @layout.log_blocks[log].is_run_of(block, count)
+}
+
+// For claims: whether a sector is the first of its block, has been written, and is at home.
+pub spec fn Mapping.begins_a_rewrite<blocks, pages, logs>(self, sector: Int) -> Bool {
+  sector % pages == 0 and @latest_write(sector) is not none and not @layout.is_in_a_log(sector)
+}
+
 // Erases the first `blocks + logs + 1` blocks of the chip, and returns the map of a blank card.
 pub fn Mapping.format<blocks, pages, logs>() -> Mapping<blocks, pages, logs> fails WrongChip
     uses Flash {
@@ -130,6 +140,8 @@ pub fn Mapping.write<blocks, pages, logs>(edit self, sector: Int, contents: [u8]
     }
   }
 
+  claim if @chip_is_truthful() { (old self).chip_is_truthful() }
+
   // The report has all that the chip was asked to do, and a refusal changes nothing.
   claim Flash.program.calls.size == if succeeds { 1 } else { 0 }
   claim Flash.copy_page.calls.size == if succeeds { result.copies } else { 0 }
@@ -147,12 +159,39 @@ pub fn Mapping.write<blocks, pages, logs>(edit self, sector: Int, contents: [u8]
     every log in 0..logs { result.copies <= (old self).copies_to_merge(log) }
   }
 
+  // An overwrite of a block's first sector starts a log in order, unless it's in a log already.
+  claim if succeeds and @chip_is_truthful() and (old self).begins_a_rewrite(sector) {
+    any log in 0..logs { @has_run(log, sector / pages, 1) }
+  }
+
+  // The next sector of a log that's in order goes to that log, and the last one promotes it.
+  claim every log in 0..logs {
+    if succeeds and (old self).has_run(log, sector / pages, sector % pages) {
+      if sector % pages == pages - 1 {
+        result.merge == :promoted
+      } else {
+        result.merge is none and @has_run(log, sector / pages, sector % pages + 1)
+      }
+    }
+  }
+
+  // A log that's in order stays so, unless this write goes to it. It may be completed for that, but
+  // it's never gathered.
+  claim every log in 0..logs {
+    before = (old @layout).log_blocks[log]
+    if succeeds and @chip_is_truthful() and before.ordered_block() is some(block) {
+      @has_run(log, block, before.size)
+        or (Layout.append(log: log) called and result.merge != :gathered)
+    }
+  }
+
   claim if succeeds and result.merge == :promoted { result.copies == 0 and result.erasures == 1 }
   claim if succeeds { result.copies <= pages * pages }
   claim terminates
 
   @check_request(sector, contents.size)
 
+  proof one_ordered_log_each(@layout)
   ordered_log = @ordered_log_reaching(sector)
   if ordered_log is none and @layout.fits_at_home(sector) {
     @layout.write_at_home(sector, contents)
@@ -165,6 +204,16 @@ pub fn Mapping.write<blocks, pages, logs>(edit self, sector: Int, contents: [u8]
   }
 
   log = @cheapest_log()
+  prove every ordered in 0..logs {
+    if @chip_is_truthful()
+        and ordered != log
+        and @layout.log_blocks[ordered].ordered_block() is some(block) {
+      not @layout.log_blocks[log].has_block_before(block, pages)
+    }
+  } by {
+    completing_is_cheaper(@layout, ordered, log)
+  }
+
   report = @layout.merge(log)
   @layout.append(log, sector, contents)
   report
@@ -179,10 +228,23 @@ fn Mapping.check_request<blocks, pages, logs>(self, sector: Int, size: Size) fai
 // The first keeps the log in order. The second opens it to any sector, as it can't be promoted now.
 fn Mapping.ordered_log_reaching<blocks, pages, logs>(self, sector: Size) -> Size? {
   proved require sector < blocks * pages
+  claim if result is some(log) { log < logs and @reaches(log, sector) }
+  claim if result is not none and sector % pages == 0 { @layout.is_in_a_log(sector) }
+  claim if result is none {
+    every log in 0..logs { not @reaches(log, sector) }
+  }
 
   block = sector / pages
+  proof one_ordered_log_each(@layout)
   if not @layout.logged.has(block) { return none }
   @layout.log_blocks.find_where(log => log.ordered_block() == block and sector % pages <= log.size)
+}
+
+spec fn Mapping.reaches<blocks, pages, logs>(self, log: Size, sector: Size) -> Bool {
+  require log < logs
+
+  @layout.log_blocks[log].ordered_block() == sector / pages
+    and sector % pages <= @layout.log_blocks[log].size
 }
 
 // Returns a log for any other sector, or none if one has to be merged first. An ordered log is kept
@@ -190,6 +252,9 @@ fn Mapping.ordered_log_reaching<blocks, pages, logs>(self, sector: Size) -> Size
 fn Mapping.log_with_room<blocks, pages, logs>(self, sector: Size) -> Size? {
   proved require sector < blocks * pages
   claim if result is some(log) { log < logs and not @layout.log_blocks[log].is_full() }
+  claim if result is some(log) and sector % pages == 0 and not @layout.is_in_a_log(sector) {
+    @layout.log_blocks[log].is_empty()
+  }
 
   empty = @layout.log_blocks.find_where(log => log.is_empty())
   shared_log = @layout.log_blocks.find_where(log => log.is_shared_with_room())

@@ -94,6 +94,8 @@ pub fn Layout.find_in_logs<blocks, pages, logs>(self, sector: Size) -> (Size, Si
     log < logs and page < pages and @log_blocks[log].sector_at(page) == sector
   }
 
+  claim (result is not none) == @is_in_a_log(sector)
+
   claim if result is none {
     every log in 0..logs {
       every page in 0..pages { @log_blocks[log].sector_at(page) != sector }
@@ -111,8 +113,10 @@ pub fn Layout.find_in_logs<blocks, pages, logs>(self, sector: Size) -> (Size, Si
 // Whether nothing at or after a sector's position has been written, so that its page at home can be
 // programmed.
 pub fn Layout.fits_at_home<blocks, pages, logs>(self, sector: Size) -> Bool {
-  proved require sector < blocks * pages
+  proved require sector < blocks * pages, @is_valid()
+  claim if result and @chip.is_truthful { @latest_write(sector) is none }
 
+  proof nothing_past_extent(self, sector / pages, 0)
   sector % pages >= @logical_blocks[sector / pages].extent
 }
 
@@ -120,6 +124,7 @@ pub fn Layout.write_at_home<blocks, pages, logs>(edit self, sector: Size, conten
   proved require sector < blocks * pages, @is_valid(), @fits_at_home(sector)
   claim @is_valid() and @has_one_more_write(sector, contents, old self)
   claim identical(@log_blocks, old @log_blocks)
+  claim Flash.program.calls.size == 1
 
   proof nothing_past_extent(self, sector / pages, 0)
   @chip.program(@home_address(sector), contents)
@@ -133,10 +138,8 @@ pub fn Layout.append<blocks, pages, logs>(edit self, log: Size, sector: Size, co
   proved require log < logs and not @log_blocks[log].is_full()
   proved require sector < blocks * pages, @is_valid()
   claim @is_valid() and @has_one_more_write(sector, contents, old self)
-  claim @log_blocks[log].size == (old @log_blocks)[log].size + 1
-  claim every other in 0..logs {
-    other == log or @log_blocks[other].has_only_lost((old @log_blocks)[other])
-  }
+  claim @has_appended(log, sector, old self)
+  claim Flash.program.calls.size == 1
 
   is_first = @map_to_log(log, sector) and not @chip.is_programmed(@home_address(sector))
   prove if @chip.is_truthful { is_first == ((old self).latest_write(sector) is none) }
@@ -156,11 +159,8 @@ fn Layout.map_to_log<blocks, pages, logs>(edit self, log: Size, sector: Size) ->
     @logged.has(block) == (block == sector / pages or (old @logged).has(block))
   }
 
-  claim @log_blocks[log].size == (old @log_blocks)[log].size + 1
+  claim @has_appended(log, sector, old self)
     and @log_blocks[log].home == (old @log_blocks)[log].home
-  claim every other in 0..logs {
-    other == log or @log_blocks[other].has_only_lost((old @log_blocks)[other])
-  }
 
   earlier = @find_in_logs(sector)
   if earlier is some((old_log, old_page)) { @log_blocks[old_log].supersede(old_page) }
@@ -246,6 +246,7 @@ pub fn Layout.merge<blocks, pages, logs>(edit self, log: Size) -> Report {
   claim result.copies <= pages * pages
   claim @has_same_writes(old self)
   claim if @chip.is_truthful { result.copies == (old self).copies_to_merge(log) }
+  claim (result.merge == :gathered) == ((old @log_blocks)[log].ordered_block() is none)
   claim result.merge is not none
     and (result.merge == :promoted) == (old @log_blocks)[log].can_be_promoted()
 
@@ -292,7 +293,7 @@ fn Layout.gather<blocks, pages, logs>(edit self, log: Size) -> Report {
     invariant Flash.copy_page.calls.size == copies and Flash.erase.calls.size == moved
     invariant 0 <= copies <= page * pages and 0 <= moved <= page
     invariant @is_valid() and @has_same_writes(old self)
-    invariant every other in 0..logs { @log_blocks[other].has_only_lost((old @log_blocks)[other]) }
+    invariant @has_spared_the_rest(log, old self) and @log_blocks[log].has_only_lost(before)
     invariant @log_blocks[log].is_gathered_up_to(page, before)
     invariant if @chip.is_truthful { copies == copies_to_gather(@latest, before, page) }
 

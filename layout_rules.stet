@@ -95,7 +95,7 @@ spec fn Layout.homes_have_the_rest<blocks, pages, logs>(self) -> Bool {
   }
 }
 
-spec fn Layout.is_in_a_log<blocks, pages, logs>(self, sector: Int) -> Bool {
+pub spec fn Layout.is_in_a_log<blocks, pages, logs>(self, sector: Int) -> Bool {
   opaque
 
   any log in 0..logs {
@@ -197,7 +197,7 @@ spec fn Layout.has_given_up<blocks, pages, logs>(
   every log in 0..logs { @log_blocks[log].has_given_up(block, before.log_blocks[log]) }
 }
 
-// Whether one log is now empty, and the others have only lost sectors.
+// Whether one log is now empty, and the others have only lost sectors of the blocks that it had.
 pub spec fn Layout.has_emptied<blocks, pages, logs>(
   self,
   log: Size,
@@ -205,9 +205,47 @@ pub spec fn Layout.has_emptied<blocks, pages, logs>(
 ) -> Bool {
   require log < logs
 
-  @log_blocks[log].is_empty() and every other in 0..logs {
-    other == log or @log_blocks[other].has_only_lost(before.log_blocks[other])
+  @log_blocks[log].is_empty() and @has_spared_the_rest(log, before)
+}
+
+spec fn Layout.has_spared_the_rest<blocks, pages, logs>(
+  self,
+  log: Size,
+  before: Layout<blocks, pages, logs>,
+) -> Bool {
+  require log < logs
+
+  every other in 0..logs {
+    other == log
+      or (@log_blocks[other].has_only_lost(before.log_blocks[other])
+        and if before.log_blocks[other].ordered_block() is some(block) {
+          before.log_blocks[log].has_block_before(block, pages)
+            or @log_blocks[other].ordered_block() == block
+        })
   }
+}
+
+// Whether one log has taken a sector, and only a log that had it before has lost its order.
+pub spec fn Layout.has_appended<blocks, pages, logs>(
+  self,
+  log: Size,
+  sector: Int,
+  before: Layout<blocks, pages, logs>,
+) -> Bool {
+  require log < logs
+
+  was = before.log_blocks[log]
+  @log_blocks[log].size == was.size + 1
+    and @log_blocks[log].sector_at(was.size) == sector
+    and (if was.is_continued_by(sector) { @log_blocks[log].ordered_block() == sector / pages })
+    and every other in 0..logs {
+      other == log
+        or (@log_blocks[other].has_only_lost(before.log_blocks[other])
+          and if before.log_blocks[other].ordered_block() is some(block) {
+            (block == sector / pages and sector % pages < before.log_blocks[other].size)
+              or @log_blocks[other].ordered_block() == block
+          })
+    }
 }
 
 // Whether it's had no write since, and its chip hasn't been cleared of a wrong answer.
@@ -396,4 +434,58 @@ proof fn nothing_past_extent<blocks, pages, logs>(
   claim if layout.chip.is_truthful {
     count_written(sectors[first..]) == count_written(sectors[first..extent])
   }
+}
+
+// Two logs can't both have a block's first sector.
+pub proof fn one_ordered_log_each<blocks, pages, logs>(layout: Layout<blocks, pages, logs>) {
+  require layout.is_valid()
+  claim every log in 0..logs {
+    if layout.log_blocks[log].ordered_block() is some(block) {
+      block < blocks and layout.logged.has(block) and every other in 0..logs {
+        other == log or layout.log_blocks[other].ordered_block() != block
+      }
+    }
+  }
+
+  prove every log in 0..logs {
+    if layout.log_blocks[log].ordered_block() is some(block) {
+      layout.log_blocks[log].sector_at(0) == block * pages
+    }
+  }
+}
+
+// Completing a block's ordered log is cheaper than any other merge that would move that block.
+pub proof fn completing_is_cheaper<blocks, pages, logs>(
+  layout: Layout<blocks, pages, logs>,
+  ordered: Size,
+  other: Size,
+) {
+  require layout.is_valid(), layout.chip.is_truthful, ordered < logs, other < logs
+  claim if ordered != other
+      and layout.log_blocks[ordered].ordered_block() is some(block)
+      and layout.log_blocks[other].has_block_before(block, pages) {
+    layout.copies_to_merge(ordered) < layout.copies_to_merge(other)
+  }
+
+  if ordered != other
+      and layout.log_blocks[ordered].ordered_block() is some(block)
+      and layout.log_blocks[other].has_block_before(block, pages) {
+    one_ordered_log_each(layout)
+    rest_of_block(layout, ordered, block)
+    prove layout.log_blocks[other].ordered_block() is none
+    unfold layout.copies_to_merge(other)
+    gathering_copies_each_block(layout.latest, layout.log_blocks[other], block)
+  }
+}
+
+proof fn gathering_copies_each_block<blocks, pages>(
+  latest: [[Contents; pages]; blocks],
+  log_block: LogBlock<pages>,
+  block: Size,
+) {
+  require block < blocks, log_block.has_block_before(block, pages)
+  claim copies_to_gather(latest, log_block, pages) >= count_written(latest[block])
+
+  unfold copies_to_gather(latest, log_block, pages)
+  prove range_list(0, blocks)[block] == block
 }

@@ -49,6 +49,16 @@ pub spec fn LogBlock.is_start_of<pages>(self, block: Int) -> Bool {
   @size > 0 and every page in 0..Int(@size) { @sector_at(page) == block * pages + page }
 }
 
+// Whether it holds a block's first `count` sectors in order, and has had no other write.
+pub spec fn LogBlock.is_run_of<pages>(self, block: Int, count: Int) -> Bool {
+  @ordered_block() == block and @size == count
+}
+
+// Whether it would be in order with this sector next.
+pub spec fn LogBlock.is_continued_by<pages>(self, sector: Int) -> Bool {
+  @size == sector % pages and (@is_empty() or @ordered_block() == sector / pages)
+}
+
 // Returns the logical block whose first sectors this log holds in order, if it holds nothing else.
 pub fn LogBlock.ordered_block<pages>(self) -> Size? {
   require pages > 0
@@ -103,6 +113,7 @@ pub fn LogBlock.has_block<pages>(self, block: Size) -> Bool {
 pub fn LogBlock.append<pages>(edit self, sector: Size) -> Size {
   require @size < pages, sector < no_sector
   claim result == old @size and @size == old @size + 1 and @home == old @home
+  claim if (old self).is_continued_by(sector) { @ordered_block() == sector / pages }
   claim every page in 0..pages {
     @sector_at(page) == if page == result { sector } else { (old self).sector_at(page) }
   }
@@ -161,6 +172,7 @@ pub spec fn LogBlock.kept_at<pages>(self, page: Size, block: Int) -> Size? {
 // Whether it's as it was before, but for the sectors of one block.
 pub spec fn LogBlock.has_given_up<pages>(self, block: Int, before: LogBlock<pages>) -> Bool {
   @has_only_lost(before)
+    and (before.ordered_block() == block or @ordered_block() == before.ordered_block())
     and every page in 0..pages { @sector_at(page) == before.kept_at(page, block) }
 }
 
@@ -189,6 +201,7 @@ pub fn LogBlock.give_up<pages>(edit self, block: Size, edit found: [LogPage?; pa
 
   for page in 0..pages {
     invariant @has_only_lost(old self)
+    invariant (old self).ordered_block() == block or @ordered_block() == (old self).ordered_block()
     invariant every done in 0..page { @sector_at(done) == (old self).kept_at(done, block) }
     invariant every left in page..pages { @sector_at(left) == (old self).sector_at(left) }
     invariant every position in 0..pages {

@@ -1,30 +1,60 @@
 // This file is only here for its proofs. The package's users can't import it.
 
 import ./flash { Flash }
-import ./hybridflash { Mapping }
+import ./hybridflash { Mapping, Report }
 import ./simulated { SimulatedFlash }
+
+const blocks = 1024
+const pages = 64
+const logs = 8
+
+type Card = Mapping<blocks, pages, logs>
 
 // The mapping needs no heap. That's claimed here, and not on its methods, because there it would
 // also forbid a user's own chip to allocate.
-pub fn write_and_read(
-  edit mapping: Mapping<1024, 64, 8>,
-  edit chip: SimulatedFlash,
-  sector: Int,
-  edit buffer: [u8],
-) {
+pub fn write_and_read(edit card: Card, edit chip: SimulatedFlash, sector: Int, edit buffer: [u8]) {
   claim never allocates
 
   with Flash = edit chip {
-    _ = mapping.write(sector, buffer)
-    mapping.read(sector, edit buffer)
+    _ = card.write(sector, buffer)
+    card.read(sector, edit buffer)
   }
 }
 
 // The mapping never panics. That's claimed here for the same reason: a chip's driver may.
-pub fn never_panics(edit mapping: Mapping<1024, 64, 8>, sector: Int, edit buffer: [u8]) uses Flash {
+pub fn never_panics(edit card: Card, sector: Int, edit buffer: [u8]) uses Flash {
   claim never panics
 
-  _ = mapping.write(sector, buffer)
-  mapping.read(sector, edit buffer)
-  mapping = Mapping<1024, 64, 8>.format()
+  _ = card.write(sector, buffer)
+  card.read(sector, edit buffer)
+  card = Card.format()
+}
+
+// Rewriting a block in order ends in a promotion, whatever the logs hold. Only the first write may
+// copy, to empty a log. Returns the last report, with the copies of all the writes but the first.
+pub fn rewrite_in_order(edit card: Card, block: Size, contents: [u8]) -> Report uses Flash {
+  require block < blocks, contents.size == card.sector_size
+  claim succeeds
+  claim if succeeds and card.chip_is_truthful() and (old card).begins_a_rewrite(block * pages) {
+    result.merge == :promoted and result.copies == 0
+  }
+
+  _ = card.write(block * pages, contents)
+  var total = Report {}
+  for position in 1..pages {
+    invariant card.sector_size == contents.size
+    invariant if card.chip_is_truthful() and (old card).begins_a_rewrite(block * pages) {
+      total.copies == 0
+        and if position == pages {
+          total.merge == :promoted
+        } else {
+          any log in 0..logs { card.has_run(log, block, position) }
+        }
+    }
+
+    report = card.write(block * pages + position, contents)
+    total = Report { ..report, copies: total.copies + report.copies }
+  }
+
+  total
 }
