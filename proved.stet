@@ -4,6 +4,7 @@ import ./flash { Flash }
 import ./hybridflash { Mapping, Report }
 import ./simulated { SimulatedFlash }
 
+// Stet proves each size separately. prove_size.sh rewrites these lines in a copy of this file.
 const blocks = 1024
 const pages = 64
 const logs = 8
