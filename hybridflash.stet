@@ -93,6 +93,17 @@ pub fn Mapping.format<blocks, pages, logs>() -> Mapping<blocks, pages, logs> fai
     uses Flash {
   require blocks >= 1, pages >= 2, logs >= 1
   require pages <= 255, blocks + logs + 1 <= 1 << 16  // The map's fields have 8 and 16 bits.
+
+  // Only a chip that doesn't fit is refused, and it's left alone.
+  claim any Flash.geometry returned shape {
+    succeeds == (shape.blocks >= blocks + logs + 1 and shape.pages_per_block == pages)
+      and if succeeds { result.sector_size == shape.page_size }
+  }
+
+  claim if fails { Flash.erase never called }
+  claim never uses Flash except [Flash.geometry, Chip.format]
+
+  // The card starts out blank.
   claim if succeeds { result.chip_is_truthful() }
   claim if succeeds {
     every sector in 0..blocks * pages { result.latest_write(sector) is none }
@@ -121,6 +132,7 @@ pub fn Mapping.read<blocks, pages, logs>(self, sector: Int, edit buffer: [u8]) f
   }
 
   claim never uses Flash except [Flash.read]
+  claim before Flash.read(address, _) { address.block <= blocks + logs and address.page < pages }
   claim terminates
 
   @check_request(sector, buffer.size)

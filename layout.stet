@@ -76,6 +76,7 @@ pub fn Layout.format<blocks, pages, logs>() -> Layout<blocks, pages, logs> {
 pub fn Layout.locate<blocks, pages, logs>(self, sector: Size) -> Address {
   proved require sector < blocks * pages, @is_valid()
   claim if @chip.is_truthful { @chip.at(result.block, result.page) == @latest_write(sector) }
+  claim result.block <= blocks + logs and result.page < pages
 
   (log, page) = @find_in_logs(sector) else return @home_address(sector)
   Address { block: @log_blocks[log].home, page }

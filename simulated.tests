@@ -38,6 +38,54 @@ test "an erasure clears one block, whose pages can then be used again" {
   expect chip.wear(0) == 1 and chip.wear(1) == 0
 }
 
+type BlockNumber = Size where it < 2
+type PageNumber = Size where it < 4
+
+type Step =
+  | program(BlockNumber, PageNumber, u8)
+  | copy_page(BlockNumber, PageNumber, BlockNumber, PageNumber)
+  | erase(BlockNumber)
+
+// The proofs assume of a chip just what this expects. Steps that break a rule are skipped.
+test "each page has what it was last given since its block was erased" (steps: List<Step>) {
+  var model: [[u8?; 4]; 2] = [[none; 4]; 2]
+  with Flash = small_chip() {
+    for step in steps {
+      match step {
+        :program(block, page, byte) => if model[block][page..].all(held => held is none) {
+          Flash.program(at(block, page), [byte, byte])
+          model[block][page] = byte
+        }
+        :copy_page(from_block, from_page, block, page) => {
+          source = model[from_block][from_page]
+          if source is not none and model[block][page..].all(held => held is none) {
+            Flash.copy_page(at(from_block, from_page), at(block, page))
+            model[block][page] = source
+          }
+        }
+        :erase(block) => {
+          Flash.erase(block)
+          model[block] = [none; 4]
+        }
+      }
+
+      for block in 0..2 {
+        for page, held in model[block] {
+          expect Flash.is_programmed(at(block, page)) == (held is not none)
+          expect contents(at(block, page)) == [held else 0xff; 2]
+        }
+      }
+    }
+  }
+}
+
+test "a chip that no memory could hold is refused" {
+  sim.allow_panics(1)
+  huge = Geometry { blocks: 1 << 40, pages_per_block: 1 << 40, page_size: 1 }
+  expect tasks.isolated(() => { _ = SimulatedFlash(huge) }) fails tasks.StopReport { .. }
+  expect runtime.last_stop() is some(stop) and stop.message.contains("too large")
+}
+
 // The mapping's tests rely on the chip to notice these.
 table Misuse    | complaint: Str {
   program_twice | "programmed twice"
