@@ -3,6 +3,7 @@
 ## Open questions
 - **Should a card survive a loss of power?** SPEC.md doesn't say so, and it doesn't: the map is kept only in RAM, and can't be rebuilt from the chip. Bad blocks and static wear leveling are left out for the same reason.
 - **Should an old, costly log ever be merged first?** SPEC.md says never, so logs full of scattered pages that nobody writes again can stay for good, and later writes share the logs that are left.
+- **Should a chip that misreports its pages be noticed?** SPEC.md has no faulty chips, and it isn't. If `is_programmed` wrongly says no, a merge leaves that sector behind, and it then reads as 0xff.
 
 ## Rules that must always hold
 1. Every sector reads back its latest write.
@@ -11,7 +12,9 @@
 4. The log that's merged is always one that needs the fewest copies.
 5. A write reports exactly the copies and erasures that it caused.
 6. A request that's refused changes nothing.
-7. The state is a few kilobytes, and never grows.
+7. The state, with a merge's scratch space, is a few kilobytes, and never grows.
+8. The mapping never panics, whatever the chip answers.
+9. A write makes at most `pages * pages` copies.
 
 ## Other rules
 - A write goes straight to its block's home if nothing at or after its position has been written, unless it continues an ordered log. Any other write needs a log, since a block's pages are programmed in rising order.

@@ -64,15 +64,31 @@ So the worst write costs `pages * pages` copies. These are the averages for a wr
 The stack is for x86-64, and leaves out the chip's driver.
 
 ## What's proved
-These are proved for the sizes in the demo and the benchmark, and not for all sizes at once. Panics aren't ruled out.
-- A write programs one page, and reports exactly the copies and erasures that it asked the chip for.
-- A write that reports a promotion made no copies and one erasure.
-- A request is refused exactly when its sector or its size is wrong. A refused write changes neither the map nor the chip.
-- The search for the cheapest log returns one whose count of copies is the lowest. That the counts are right, and that a write merges that log, is only tested.
-- Reads and writes end, if the chip's calls do. At the benchmark's size and on the simulated chip, they never allocate.
+These hold after any sequence of calls. The claims are on `format`, `read` and `write` in hybridflash.stet, and in proved.stet.
 
-## What's tested, or checked as it runs
-- Every sector reads back its latest write, a log filled in perfect order is always promoted, and the log that's merged needs the fewest copies. An audit works these out from the chip's contents after each write, for every sequence of 6 or 7 writes to tiny cards, and for random traffic on small ones.
-- Each write's report matches a plain version's, up to the largest number of pages and of blocks.
-- No page is programmed twice between erasures, or out of order in its block. The simulated chip checks that on every call, and panics. A real chip's driver may not.
-- test/memory.sh measures the map and the stack in built code, at four sizes that include the most pages and the most blocks.
+Whatever the chip answers:
+- **No page is programmed twice between erasures,** or after a later page of its block. Nothing outside the formatted blocks is touched.
+- **The mapping never panics,** and its reads and writes end, as long as the chip's driver does the same.
+- **A log that's filled in perfect order is promoted** by the write that fills it, with no copies and one erasure. Until then, each next sector of its block goes to that log, and causes no merge.
+- A write programs one page, and reports exactly the copies and erasures that it asked the chip for. It merges at most one log, and makes at most `pages * pages` copies.
+- A request is refused exactly when its sector or its size is wrong, and a chip exactly when it doesn't fit. A refusal changes neither the map nor the chip.
+
+If the chip behaves like the model in chip.stet, so that each page keeps what it was given until its block is erased, and `is_programmed` is right:
+- **Every sector reads back its latest write,** or 0xff if it has had none. An erased page is never copied.
+- **No other log would have taken fewer copies than the one that's merged.** A log's cost is defined from the sectors that have been written, as in the table of merges. The mapping's estimate and the copies that merging it makes are both proved to equal that.
+- An ordered log keeps its order until a write goes to it, and is never gathered while it's in order.
+- Rewriting a block in order ends in a promotion, and only its first write can cause copies. That's for a block whose first sector has been written, and isn't in a log.
+
+On the simulated chip, reads and writes never allocate.
+
+### Where the proofs stop
+- They take it that only this mapping uses its blocks, and that it's always used with the chip that it formatted. They don't cover a driver, a chip that fails to program or erase, or a loss of power.
+- Stet proves each size separately. `stet prove` covers all of the above for `Mapping<1024, 64, 8>`, and building your program doesn't repeat it for another size.
+
+**To prove your own size,** run `./prove_size.sh BLOCKS PAGES LOGS` in this folder, which takes about a minute. It exits with 0 only if every claim is proved. slow/sizes.sh does that for the smallest card, the most pages, the most blocks and `Mapping<4096, 128, 16>`.
+
+## What's only tested, or checked as it runs
+- Which log takes a scattered write, and which is merged in a tie. Each write's report is compared with a plain version's, up to the largest number of pages and of blocks.
+- That the model and the costs mean what they should. An audit works out reading back, promotion and the cheapest log from the simulated chip's contents, for every sequence of 6 or 7 writes to tiny cards, and for random traffic on small ones. Another test reaches `pages * pages` copies.
+- That the simulated chip behaves like the model. It also checks the rules of flash on every call, and panics if a caller breaks one. Its four counters keep their overflow guards, which `stet add` reports.
+- The limits on memory. test/memory.sh measures the map and the stack in built code, at four sizes that include the most pages and the most blocks.

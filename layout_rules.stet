@@ -296,7 +296,7 @@ spec fn Layout.can_be_home<blocks, pages, logs>(self, block: Size, home: u16, si
     }
 }
 
-// A sector stays in its log unless its block is the one that moves.
+// A sector stays in its log unless its block is the one that moves, which is -1 if none does.
 proof fn stays_in_a_log<blocks, pages, logs>(
   before: Layout<blocks, pages, logs>,
   after: Layout<blocks, pages, logs>,
@@ -433,6 +433,13 @@ proof fn nothing_past_extent<blocks, pages, logs>(
 
   claim if layout.chip.is_truthful {
     count_written(sectors[first..]) == count_written(sectors[first..extent])
+  }
+
+  // Blocks of many pages need these steps.
+  if layout.chip.is_truthful {
+    prove every page in extent..pages { not layout.is_in_a_log(block * pages + page) }
+    prove every page in extent..pages { sectors[page] is none }
+    prove count_written(sectors[extent..]) == 0
   }
 }
 
