@@ -3,6 +3,9 @@
 //
 // Each block of the chip is always a logical block's home, a log's home or the one spare. A merge
 // only swaps those roles, so there's no list of free blocks.
+//
+// Some steps are separate functions only to keep their proofs small. Those are inline, so that they
+// cost no stack.
 
 part layout_rules
 
@@ -152,7 +155,7 @@ pub fn Layout.append<blocks, pages, logs>(edit self, log: Size, sector: Size, co
 }
 
 // Maps a sector to a log's next page. Returns true if it wasn't in any log before.
-fn Layout.map_to_log<blocks, pages, logs>(edit self, log: Size, sector: Size) -> Bool {
+inline fn Layout.map_to_log<blocks, pages, logs>(edit self, log: Size, sector: Size) -> Bool {
   proved require log < logs and not @log_blocks[log].is_full()
   proved require sector < blocks * pages, @is_valid()
   claim @has_mapped(log, sector, old self) and result == not (old self).is_in_a_log(sector)
@@ -171,7 +174,12 @@ fn Layout.map_to_log<blocks, pages, logs>(edit self, log: Size, sector: Size) ->
 }
 
 // Brings a block's extent and count up to date with a write, which may be its sector's first.
-fn Layout.note_write<blocks, pages, logs>(edit self, sector: Size, contents: [u8], is_first: Bool) {
+inline fn Layout.note_write<blocks, pages, logs>(
+  edit self,
+  sector: Size,
+  contents: [u8],
+  is_first: Bool,
+) {
   proved require sector < blocks * pages, @counts_are_right()
   proved require if @chip.is_truthful { is_first == (@latest_write(sector) is none) }
   claim @has_one_more_write(sector, contents, old self) and @counts_are_right()
@@ -255,7 +263,7 @@ pub fn Layout.merge<blocks, pages, logs>(edit self, log: Size) -> Report {
 }
 
 // Copies the rest of a block into the log that has its start, which then swaps roles with its home.
-fn Layout.complete<blocks, pages, logs>(edit self, log: Size, block: Size) -> Report {
+inline fn Layout.complete<blocks, pages, logs>(edit self, log: Size, block: Size) -> Report {
   proved require log < logs and @log_blocks[log].ordered_block() == block, @is_valid()
   claim @is_valid() and @has_emptied(log, old self)
   claim Flash.copy_page.calls.size == result.copies and Flash.erase.calls.size == result.erasures
@@ -310,7 +318,7 @@ fn Layout.gather<blocks, pages, logs>(edit self, log: Size) -> Report {
   Report { merge: :gathered, copies, erasures: moved + 1 }
 }
 
-fn Layout.erase_log<blocks, pages, logs>(edit self, log: Size) {
+inline fn Layout.erase_log<blocks, pages, logs>(edit self, log: Size) {
   proved require log < logs and @log_blocks[log].is_stale(), @is_valid()
   claim @is_valid() and @log_blocks[log].is_empty()
   claim every other in 0..logs {
@@ -326,7 +334,7 @@ fn Layout.erase_log<blocks, pages, logs>(edit self, log: Size) {
 }
 
 // Returns the number of copies.
-fn Layout.move_to_spare<blocks, pages, logs>(edit self, block: Size) -> Int {
+inline fn Layout.move_to_spare<blocks, pages, logs>(edit self, block: Size) -> Int {
   proved require block < blocks, @is_valid()
   claim @is_valid() and @has_given_up(block, old self)
   claim Flash.copy_page.calls.size == result and Flash.erase.calls.size == 1

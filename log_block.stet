@@ -183,6 +183,7 @@ pub spec fn LogBlock.has_only_lost<pages>(self, before: LogBlock<pages>) -> Bool
 
 // Supersedes each sector that it has of a block, and notes its page in `found`, by its position.
 pub fn LogBlock.give_up<pages>(edit self, block: Size, edit found: [LogPage?; pages]) {
+  require (block + 1) * pages <= no_sector
   claim @has_given_up(block, old self)
   claim every position in 0..pages {
     if found[position] != (old found)[position] {
@@ -199,6 +200,7 @@ pub fn LogBlock.give_up<pages>(edit self, block: Size, edit found: [LogPage?; pa
     }
   }
 
+  first = u32(block * pages)
   for page in 0..pages {
     invariant @has_only_lost(old self)
     invariant (old self).ordered_block() == block or @ordered_block() == (old self).ordered_block()
@@ -219,8 +221,10 @@ pub fn LogBlock.give_up<pages>(edit self, block: Size, edit found: [LogPage?; pa
       }
     }
 
-    if @sector_at(page) is some(sector) and sector / pages == block {
-      found[sector % pages] = LogPage { home: @home, page: u8(page) }
+    // As in `has_block`, one comparison rules out both other blocks and superseded pages.
+    position = @sectors[page] -% first
+    if position < pages {
+      found[position] = LogPage { home: @home, page: u8(page) }
       @supersede(page)
     }
   }
