@@ -92,12 +92,7 @@ pub fn Chip.format<blocks, pages>() -> Chip<blocks, pages> {
   claim Flash.erase.calls.size == blocks and every block in 0..blocks { Flash.erase(block) called }
   claim result.is_truthful and every block in 0..blocks { result.is_erased_from(block, 0) }
 
-  for block in 0..blocks {
-    invariant Flash.erase.calls.size == block
-      and every done in 0..block { Flash.erase(done) called }
-
-    Flash.erase(block)
-  }
+  for block in 0..blocks { Flash.erase(block) }
 
   Chip { contents: all_erased<blocks, pages>(), is_truthful: proof_only(true) }
 }

@@ -247,7 +247,6 @@ fn Mapping.ordered_log_reaching<blocks, pages, logs>(self, sector: Size) -> Size
   }
 
   block = sector / pages
-  proof one_ordered_log_each(@layout)
   if not @layout.logged.has(block) { return none }
   @layout.log_blocks.find_where(log => log.ordered_block() == block and sector % pages <= log.size)
 }
@@ -292,11 +291,6 @@ fn Mapping.cheapest_log<blocks, pages, logs>(self) -> Size {
   var cheapest: Size = 0, fewest = @layout.copies_needed(0)
   for log in 1..logs {
     invariant cheapest < log and fewest == @layout.copies_needed(cheapest)
-    invariant every done in 0..log { fewest <= @layout.copies_needed(done) }
-    invariant if @chip_is_truthful() {
-      fewest == @copies_to_merge(cheapest)
-        and every done in 0..log { fewest <= @copies_to_merge(done) }
-    }
 
     copies = @layout.copies_needed(log)
     if copies < fewest { (cheapest, fewest) = (log, copies) }

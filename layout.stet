@@ -61,18 +61,9 @@ pub fn Layout.format<blocks, pages, logs>() -> Layout<blocks, pages, logs> {
   }
 
   for log in 0..logs {
-    invariant every done in 0..log {
-      layout.log_blocks[done].is_empty() and layout.log_blocks[done].home == blocks + done
-    }
-
     layout.log_blocks[log] = LogBlock<pages>.new(u16(blocks + log))
   }
 
-  prove every block in 0..blocks {
-    every position in 0..pages { layout.latest[block][position] is none }
-  }
-
-  prove layout.homes_have_the_rest()
   layout
 }
 
@@ -130,12 +121,9 @@ pub fn Layout.write_at_home<blocks, pages, logs>(edit self, sector: Size, conten
   claim identical(@log_blocks, old @log_blocks)
   claim Flash.program.calls.size == 1
 
-  proof nothing_past_extent(self, sector / pages, 0)
   @chip.program(@home_address(sector), contents)
   @note_write(sector, contents, true)
   proof stays_in_a_log(old self, self, -1)
-  prove if @chip.is_truthful { @logs_have_latest() }
-  prove if @chip.is_truthful { @homes_have_the_rest() }
 }
 
 pub fn Layout.append<blocks, pages, logs>(edit self, log: Size, sector: Size, contents: [u8]) {
@@ -204,9 +192,6 @@ inline fn Layout.note_write<blocks, pages, logs>(
   block = sector / pages
   position = sector % pages
   @latest = proof_only(@latest.with_item_at(block, @latest[block].with_item_at(position, contents)))
-  prove count_written(@latest[block])
-    == count_written((old @latest)[block]) + Int((old @latest)[block][position] is none)
-  prove count_written(@latest[block]) <= pages
 
   edit logical = @logical_blocks[block]
   logical.extent = max(logical.extent, u8(position + 1))
@@ -227,9 +212,7 @@ pub fn Layout.copies_needed<blocks, pages, logs>(self, log: Size) -> Int {
   }
 
   var counted = BlockSet<blocks>.new(), copies = 0
-  proof gathering_starts_at_zero(@latest, log_block)
   for page in 0..pages {
-    invariant 0 <= copies <= page * pages
     invariant every block in 0..blocks {
       counted.has(block) == log_block.has_block_before(block, page)
     }
@@ -277,7 +260,6 @@ inline fn Layout.complete<blocks, pages, logs>(edit self, log: Size, block: Size
   old_home = @logical_blocks[block].home
   copies = @move_block(block, @log_blocks[log].home, @log_blocks[log].size)
   spec moved = self
-  prove @log_blocks[log].is_stale()
   @log_blocks[log] = LogBlock<pages>.new(old_home)
   proof stays_in_a_log(moved, self, -1)
   prove @keeps_latest()
@@ -493,17 +475,6 @@ fn Layout.take_from_logs<blocks, pages, logs>(edit self, block: Size) -> [LogPag
     }
 
     invariant every left in log..logs { identical(@log_blocks[left], (old @log_blocks)[left]) }
-    invariant every done in 0..log {
-      every page in 0..pages {
-        if (old @log_blocks)[done].sector_at(page) is some(sector) and sector / pages == block {
-          found[sector % pages] is not none
-        }
-      }
-    }
-
-    invariant every position in 0..pages {
-      if found[position] is some(at) { (old self).has_at(at, block * pages + position) }
-    }
 
     if log_block.has_block(block) { log_block.give_up(block, edit found) }
   }

@@ -353,14 +353,6 @@ proof fn gathering_starts_at_zero<blocks, pages>(
   log_block: LogBlock<pages>,
 ) {
   claim copies_to_gather(latest, log_block, 0) == 0
-
-  unfold copies_to_gather(latest, log_block, 0)
-  sum_bounds(
-    range_list(0, blocks),
-    block => if log_block.has_block_before(block, 0) { count_written(latest[block]) } else { 0 },
-    0,
-    0,
-  )
 }
 
 // A page adds its block's sectors, unless an earlier page is of the same block.
@@ -380,8 +372,6 @@ proof fn gathering_one_more_page<blocks, pages>(
           0
         }
 
-  unfold copies_to_gather(latest, log_block, page)
-  unfold copies_to_gather(latest, log_block, page + 1)
   sum_differs_at(
     range_list(0, blocks),
     (log_block.sector_at(page) else 0) / pages,
@@ -453,12 +443,6 @@ pub proof fn one_ordered_log_each<blocks, pages, logs>(layout: Layout<blocks, pa
       }
     }
   }
-
-  prove every log in 0..logs {
-    if layout.log_blocks[log].ordered_block() is some(block) {
-      layout.log_blocks[log].sector_at(0) == block * pages
-    }
-  }
 }
 
 // Completing a block's ordered log is cheaper than any other merge that would move that block.
@@ -477,10 +461,8 @@ pub proof fn completing_is_cheaper<blocks, pages, logs>(
   if ordered != other
       and layout.log_blocks[ordered].ordered_block() is some(block)
       and layout.log_blocks[other].has_block_before(block, pages) {
-    one_ordered_log_each(layout)
     rest_of_block(layout, ordered, block)
     prove layout.log_blocks[other].ordered_block() is none
-    unfold layout.copies_to_merge(other)
     gathering_copies_each_block(layout.latest, layout.log_blocks[other], block)
   }
 }
@@ -493,6 +475,5 @@ proof fn gathering_copies_each_block<blocks, pages>(
   require block < blocks, log_block.has_block_before(block, pages)
   claim copies_to_gather(latest, log_block, pages) >= count_written(latest[block])
 
-  unfold copies_to_gather(latest, log_block, pages)
   prove range_list(0, blocks)[block] == block
 }

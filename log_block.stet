@@ -202,24 +202,7 @@ pub fn LogBlock.give_up<pages>(edit self, block: Size, edit found: [LogPage?; pa
 
   first = u32(block * pages)
   for page in 0..pages {
-    invariant @has_only_lost(old self)
-    invariant (old self).ordered_block() == block or @ordered_block() == (old self).ordered_block()
-    invariant every done in 0..page { @sector_at(done) == (old self).kept_at(done, block) }
     invariant every left in page..pages { @sector_at(left) == (old self).sector_at(left) }
-    invariant every position in 0..pages {
-      if found[position] != (old found)[position] {
-        found[position] is some(at)
-          and at.home == @home
-          and at.page < pages
-          and (old self).sector_at(at.page) == block * pages + position
-      }
-    }
-
-    invariant every done in 0..page {
-      if (old self).sector_at(done) is some(sector) and sector / pages == block {
-        found[sector % pages] is not none
-      }
-    }
 
     // As in `has_block`, one comparison rules out both other blocks and superseded pages.
     position = @sectors[page] -% first

@@ -43,7 +43,6 @@ pub fn rewrite_in_order(edit card: Card, block: Size, contents: [u8]) -> Report 
   _ = card.write(block * pages, contents)
   var total = Report {}
   for position in 1..pages {
-    invariant card.sector_size == contents.size
     invariant if card.chip_is_truthful() and (old card).begins_a_rewrite(block * pages) {
       total.copies == 0
         and if position == pages {
