@@ -49,11 +49,11 @@ So the worst write costs `pages * pages` copies. These are the averages for a wr
 | Writes | Copies | Erasures | Time |
 |-|-:|-:|-:|
 | The card in order | 0 | 0.016 | 20 ns |
-| Files and their table | 0.00 | 0.016 | 60 ns |
-| 100 hot sectors | 0.37 | 0.021 | 100 ns |
+| Files and their table | 0.00 | 0.016 | 70 ns |
+| 100 hot sectors | 0.37 | 0.021 | 120 ns |
 | 20 blocks' first sectors | 0.01 | 0.016 | 50 ns |
-| Anywhere in 8 blocks | 1.46 | 0.039 | 140 ns |
-| Anywhere on the card | 44.56 | 0.720 | 150 ns |
+| Anywhere in 8 blocks | 1.46 | 0.039 | 160 ns |
+| Anywhere on the card | 44.56 | 0.720 | 210 ns |
 
 ## Memory
 | | At most, in bytes | For `Mapping<1024, 64, 8>` |
