@@ -45,3 +45,7 @@ measure 1024 64 8
 measure 16 4 2
 measure 256 255 4
 measure 65533 2 2
+
+# These logs are small enough for the compiler to unroll a loop over all of their pages.
+measure 512 32 4
+measure 64 4 32
