@@ -1,9 +1,10 @@
 #!/bin/sh
 # Measures all the RAM that a card takes: its map, and the stack of its deepest call, which has a
 # merge's scratch space. A C library's header gives both, from the built code. The limits are those
-# in README.md.
+# in README.md. `test/memory.sh BLOCKS PAGES LOGS` measures just that size.
 set -eu
 
+cd "$(dirname "$0")/.."
 mkdir -p tmp/memory
 
 measure() {
@@ -39,6 +40,11 @@ END
   [ "$stack" -le "$stack_limit" ]
 }
 
+if [ $# -gt 0 ]; then
+  measure "$@"
+  exit
+fi
+
 measure 1024 64 8
 [ $((map + stack)) -le 8192 ]
 
@@ -49,3 +55,6 @@ measure 65533 2 2
 # These logs are small enough for the compiler to unroll a loop over all of their pages.
 measure 512 32 4
 measure 64 4 32
+
+# Few blocks leave the least room for a merge's scratch space.
+measure 1 255 32
