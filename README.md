@@ -59,7 +59,7 @@ So the worst write costs `pages * pages` copies. These are the averages for a wr
 | | At most, in bytes | For `Mapping<1024, 64, 8>` |
 |-|-|-:|
 | The map | `4 * blocks + blocks / 8 + logs * (4 * pages + 4) + 32` | 6.2 KiB |
-| The stack, with a merge's scratch space | `6 * pages + blocks / 8 + 1280` | 1.3 KiB |
+| The stack, with a merge's scratch space | `6 * pages + blocks / 8 + 1280` | 1.1 KiB |
 
 The stack is for x86-64, and leaves out the chip's driver.
 

@@ -260,7 +260,7 @@ inline fn Layout.complete<blocks, pages, logs>(edit self, log: Size, block: Size
   old_home = @logical_blocks[block].home
   copies = @move_block(block, @log_blocks[log].home, @log_blocks[log].size)
   spec moved = self
-  @log_blocks[log] = LogBlock<pages>.new(old_home)
+  @log_blocks[log].reset(old_home)
   proof stays_in_a_log(moved, self, -1)
   prove @keeps_latest()
   Report { merge, copies, erasures: 1 }
@@ -311,7 +311,7 @@ inline fn Layout.erase_log<blocks, pages, logs>(edit self, log: Size) {
 
   home = @log_blocks[log].home
   @chip.erase(home)
-  @log_blocks[log] = LogBlock<pages>.new(home)
+  @log_blocks[log].reset(home)
   proof stays_in_a_log(old self, self, -1)
 }
 

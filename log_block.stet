@@ -1,5 +1,6 @@
 // The page-by-page map of one log block. Writes are appended to it, whichever sectors they're for.
 
+import hint
 import ./flash { Address }
 
 // Marks a page that's unused, or whose sector has a newer copy somewhere else.
@@ -31,6 +32,17 @@ pub fn LogBlock.new<pages>(home: u16) -> LogBlock<pages> {
   require 0 < pages <= 255
 
   LogBlock { home, sectors: [no_sector; pages] }
+}
+
+// Empties it, and gives it a block that has been erased. Assigning a new log would take a second
+// table on the stack.
+pub fn LogBlock.reset<pages>(edit self, home: u16) {
+  claim @is_empty() and @is_stale() and @home == home
+
+  @home = home
+  @size = 0
+  @is_in_order = false
+  @sectors.fill(no_sector)
 }
 
 pub fn LogBlock.is_empty<pages>(self) -> Bool { @size == 0 }
@@ -199,6 +211,10 @@ pub fn LogBlock.give_up<pages>(edit self, block: Size, edit found: [LogPage?; pa
       found[sector % pages] is not none
     }
   }
+
+  // If this were inlined, a merge would be unrolled over small logs, with all their tables copied
+  // to the stack.
+  hint.no_inline()
 
   first = u32(block * pages)
   for page in 0..pages {
