@@ -61,7 +61,7 @@ So the worst write costs `pages * pages` copies. These are the averages for a wr
 | The map | `4 * blocks + blocks / 8 + logs * (4 * pages + 4) + 32` | 6.2 KiB |
 | The stack, with a merge's scratch space | `6 * pages + blocks / 8 + 1280` | 1.1 KiB |
 
-The stack is for x86-64, and leaves out the chip's driver.
+If a block has 8 or 16 pages, the compiler may pad the map by up to `8 * pages` bytes more. The stack is for x86-64, and leaves out the chip's driver. These limits come from measuring, so **measure your own size** with `test/memory.sh BLOCKS PAGES LOGS`.
 
 ## What's proved
 These hold after any sequence of calls. The claims are on `format`, `read` and `write` in hybridflash.stet, and in proved.stet.
@@ -91,4 +91,4 @@ On the simulated chip, reads and writes never allocate.
 - Which log takes a scattered write, and which is merged in a tie. Each write's report is compared with a plain version's, up to the largest number of pages and of blocks.
 - That the model and the costs mean what they should. An audit works out reading back, promotion and the cheapest log from the simulated chip's contents, for every sequence of 6 or 7 writes to tiny cards, and for random traffic on small ones. Another test reaches `pages * pages` copies.
 - That the simulated chip behaves like the model. It also checks the rules of flash on every call, and panics if a caller breaks one. Its four counters keep their overflow guards, which `stet add` reports.
-- The limits on memory. test/memory.sh measures the map and the stack in built code, at four sizes that include the most pages and the most blocks.
+- The limits on memory. test/memory.sh measures the map and the stack in built code, at sizes that include the most pages and the most blocks, and slow/memory.sh does so at 70 more.

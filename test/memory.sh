@@ -34,6 +34,7 @@ END
   stack=$(sed -n 's/^#define card_stet_own_stack //p' $header)
 
   map_limit=$((4 * blocks + blocks / 8 + logs * (4 * pages + 4) + 32))
+  case $pages in 8 | 16) map_limit=$((map_limit + 8 * pages)) ;; esac
   stack_limit=$((6 * pages + blocks / 8 + 1280))
   echo "Mapping<$blocks, $pages, $logs>: map $map of $map_limit, stack $stack of $stack_limit"
   [ "$map" -le "$map_limit" ]
@@ -58,3 +59,7 @@ measure 64 4 32
 
 # Few blocks leave the least room for a merge's scratch space.
 measure 1 255 32
+
+# The compiler pads these maps.
+measure 7 8 16
+measure 15 16 16
