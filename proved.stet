@@ -22,13 +22,24 @@ pub fn write_and_read(edit card: Card, edit chip: SimulatedFlash, sector: Int, e
   }
 }
 
-// The mapping never panics. That's claimed here for the same reason: a chip's driver may.
-pub fn never_panics(edit card: Card, sector: Int, edit buffer: [u8]) uses Flash {
+// The mapping never panics. That's claimed here for the same reason: a chip's driver may. Each call
+// has a function to itself, since after another it would only be proved for what that one accepts.
+pub fn format_never_panics() -> Card uses Flash {
   claim never panics
 
-  _ = card.write(sector, buffer)
+  Card.format()
+}
+
+pub fn read_never_panics(card: Card, sector: Int, edit buffer: [u8]) uses Flash {
+  claim never panics
+
   card.read(sector, edit buffer)
-  card = Card.format()
+}
+
+pub fn write_never_panics(edit card: Card, sector: Int, contents: [u8]) uses Flash {
+  claim never panics
+
+  _ = card.write(sector, contents)
 }
 
 // Rewriting a block in order ends in a promotion, whatever the logs hold. Only the first write may
