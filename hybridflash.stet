@@ -103,6 +103,9 @@ pub fn Mapping.format<blocks, pages, logs>() -> Mapping<blocks, pages, logs> fai
   claim if fails { Flash.erase never called }
   claim never uses Flash except [Flash.geometry, Chip.format]
 
+  // The chip's other blocks may hold something else. A Chip only changes the blocks that it erased.
+  claim before Flash.erase(block) { block < blocks + logs + 1 }
+
   // The card starts out blank.
   claim if succeeds { result.chip_is_truthful() }
   claim if succeeds {
