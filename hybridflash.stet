@@ -174,6 +174,15 @@ pub fn Mapping.write<blocks, pages, logs>(edit self, sector: Int, contents: [u8]
     every log in 0..logs { result.copies <= (old self).copies_to_merge(log) }
   }
 
+  // The logs absorb writes while they can. Only a block's first sector passes over a shared log.
+  claim if succeeds and result.merge is some(:completed | :gathered) {
+    every log in 0..logs {
+      before = (old @layout).log_blocks[log]
+      before.size > 0
+        and (before.size == pages or before.ordered_block() is not none or sector % pages == 0)
+    }
+  }
+
   // An overwrite of a block's first sector starts a log in order, unless it's in a log already.
   claim if succeeds and @chip_is_truthful() and (old self).begins_a_rewrite(sector) {
     any log in 0..logs { @has_run(log, sector / pages, 1) }
@@ -197,6 +206,16 @@ pub fn Mapping.write<blocks, pages, logs>(edit self, sector: Int, contents: [u8]
     if succeeds and @chip_is_truthful() and before.ordered_block() is some(block) {
       @has_run(log, block, before.size)
         or (Layout.append(log: log) called and result.merge != :gathered)
+    }
+  }
+
+  // Once it has two sectors, no write to another block can spoil it, short of completing it.
+  claim every log in 0..logs {
+    before = (old @layout).log_blocks[log]
+    if succeeds and result.merge is none and before.ordered_block() is some(block) {
+      @has_run(log, block, before.size)
+        or block == sector / pages
+        or (before.size == 1 and sector % pages == 0)
     }
   }
 
@@ -268,6 +287,17 @@ fn Mapping.log_with_room<blocks, pages, logs>(self, sector: Size) -> Size? {
   claim if result is some(log) { log < logs and not @layout.log_blocks[log].is_full() }
   claim if result is some(log) and sector % pages == 0 and not @layout.is_in_a_log(sector) {
     @layout.log_blocks[log].is_empty()
+  }
+
+  claim if result is some(log) and @layout.log_blocks[log].ordered_block() is not none {
+    @layout.log_blocks[log].size == 1 and sector % pages == 0
+  }
+
+  claim if result is none {
+    every log in 0..logs {
+      not @layout.log_blocks[log].is_empty()
+        and (sector % pages == 0 or not @layout.log_blocks[log].is_shared_with_room())
+    }
   }
 
   empty = @layout.log_blocks.find_where(log => log.is_empty())
