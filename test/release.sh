@@ -1,0 +1,37 @@
+#!/bin/sh
+# Adds the package to a new program, releases that, and runs it. A user's release checks the mapping
+# again at their size, with less help from its claims than `stet prove` has here.
+# `test/release.sh BLOCKS PAGES LOGS` tries another size.
+set -eu
+
+blocks=${1:-4} pages=${2:-4} logs=${3:-2}
+package=$(cd "$(dirname "$0")/.." && pwd)
+
+scratch=$(mktemp -d)
+trap 'rm -rf "$scratch"' EXIT
+cd "$scratch"
+stet new user tool empty > /dev/null
+cd user
+stet add "$package" cards/hybridflash
+
+rm -f src/main.tests
+cat > src/main.stet <<END
+import cards/hybridflash { Mapping }
+import cards/hybridflash/flash { Flash, Geometry }
+import cards/hybridflash/simulated { SimulatedFlash }
+
+fn main() {
+  geometry = Geometry { blocks: $((blocks + logs + 1)), pages_per_block: $pages, page_size: 1 }
+  with Flash = SimulatedFlash(geometry) {
+    var card = Mapping<$blocks, $pages, $logs>.format(), buffer = [u8(0)]
+    for sector in 0..$pages { _ = card.write(sector, ['a']) }
+    for sector in 0..$((pages - 1)) { _ = card.write(sector, ['b']) }
+    report = card.write($((pages - 1)), ['b'])
+    card.read(0, edit buffer)
+    Console.print("{report}; {Char(buffer[0])}")
+  }
+}
+END
+
+stet release
+[ "$(out/main)" = "promoted a log: 0 copies, 1 erasure; b" ]
