@@ -9,7 +9,9 @@
 
 pub module
 
-// A controller couldn't recover from a panic in the middle of a merge.
+// A controller couldn't recover from a panic in the middle of a merge. A user's release has to
+// prove each guard again, from types, plain `require`s and short claims alone, so state bounds in
+// those. proved.stet shows that no call of `panic` is reached.
 must only panic explicitly
 
 import ./chip { Chip, Contents, is_reading_of }
@@ -261,8 +263,9 @@ fn Mapping.check_request<blocks, pages, logs>(self, sector: Int, size: Size) fai
 // Returns the ordered log of a sector's block, if the sector is its next one or is already in it.
 // The first keeps the log in order. The second opens it to any sector, as it can't be promoted now.
 fn Mapping.ordered_log_reaching<blocks, pages, logs>(self, sector: Size) -> Size? {
-  proved require sector < blocks * pages
-  claim if result is some(log) { log < logs and @reaches(log, sector) }
+  require sector < blocks * pages
+  claim if result is some(log) { log < logs }
+  claim if result is some(log) { @reaches(log, sector) }
   claim if result is not none and sector % pages == 0 { @layout.is_in_a_log(sector) }
   claim if result is none {
     every log in 0..logs { not @reaches(log, sector) }
@@ -283,8 +286,9 @@ spec fn Mapping.reaches<blocks, pages, logs>(self, log: Size, sector: Size) -> B
 // Returns a log for any other sector, or none if one has to be merged first. An ordered log is kept
 // for the rest of its block.
 fn Mapping.log_with_room<blocks, pages, logs>(self, sector: Size) -> Size? {
-  proved require sector < blocks * pages
-  claim if result is some(log) { log < logs and not @layout.log_blocks[log].is_full() }
+  require sector < blocks * pages
+  claim if result is some(log) { log < logs }
+  claim if result is some(log) { not @layout.log_blocks[log].is_full() }
   claim if result is some(log) and sector % pages == 0 and not @layout.is_in_a_log(sector) {
     @layout.log_blocks[log].is_empty()
   }

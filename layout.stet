@@ -68,7 +68,8 @@ pub fn Layout.format<blocks, pages, logs>() -> Layout<blocks, pages, logs> {
 }
 
 pub fn Layout.locate<blocks, pages, logs>(self, sector: Size) -> Address {
-  proved require sector < blocks * pages, @is_valid()
+  require sector < blocks * pages
+  proved require @is_valid()
   claim if @chip.is_truthful { @chip.at(result.block, result.page) == @latest_write(sector) }
   claim result.block <= blocks + logs and result.page < pages
 
@@ -77,14 +78,15 @@ pub fn Layout.locate<blocks, pages, logs>(self, sector: Size) -> Address {
 }
 
 pub fn Layout.home_address<blocks, pages, logs>(self, sector: Size) -> Address {
-  proved require sector < blocks * pages
+  require sector < blocks * pages
 
   Address { block: @logical_blocks[sector / pages].home, page: sector % pages }
 }
 
 // Returns the log and the page that have a sector's latest write. No other page is mapped to it.
 pub fn Layout.find_in_logs<blocks, pages, logs>(self, sector: Size) -> (Size, Size)? {
-  proved require sector < blocks * pages, @is_valid()
+  require sector < blocks * pages
+  proved require @is_valid()
   claim if result is some((log, page)) {
     log < logs and page < pages and @log_blocks[log].sector_at(page) == sector
   }
@@ -108,7 +110,8 @@ pub fn Layout.find_in_logs<blocks, pages, logs>(self, sector: Size) -> (Size, Si
 // Whether nothing at or after a sector's position has been written, so that its page at home can be
 // programmed.
 pub fn Layout.fits_at_home<blocks, pages, logs>(self, sector: Size) -> Bool {
-  proved require sector < blocks * pages, @is_valid()
+  require sector < blocks * pages
+  proved require @is_valid()
   claim if result and @chip.is_truthful { @latest_write(sector) is none }
 
   proof nothing_past_extent(self, sector / pages, 0)
@@ -116,7 +119,8 @@ pub fn Layout.fits_at_home<blocks, pages, logs>(self, sector: Size) -> Bool {
 }
 
 pub fn Layout.write_at_home<blocks, pages, logs>(edit self, sector: Size, contents: [u8]) {
-  proved require sector < blocks * pages, @is_valid(), @fits_at_home(sector)
+  require sector < blocks * pages
+  proved require @is_valid(), @fits_at_home(sector)
   claim @is_valid() and @has_one_more_write(sector, contents, old self)
   claim identical(@log_blocks, old @log_blocks)
   claim Flash.program.calls.size == 1
@@ -127,8 +131,8 @@ pub fn Layout.write_at_home<blocks, pages, logs>(edit self, sector: Size, conten
 }
 
 pub fn Layout.append<blocks, pages, logs>(edit self, log: Size, sector: Size, contents: [u8]) {
-  proved require log < logs and not @log_blocks[log].is_full()
-  proved require sector < blocks * pages, @is_valid()
+  require log < logs, sector < blocks * pages
+  proved require not @log_blocks[log].is_full(), @is_valid()
   claim @is_valid() and @has_one_more_write(sector, contents, old self)
   claim @has_appended(log, sector, old self)
   claim Flash.program.calls.size == 1
@@ -144,8 +148,8 @@ pub fn Layout.append<blocks, pages, logs>(edit self, log: Size, sector: Size, co
 
 // Maps a sector to a log's next page. Returns true if it wasn't in any log before.
 inline fn Layout.map_to_log<blocks, pages, logs>(edit self, log: Size, sector: Size) -> Bool {
-  proved require log < logs and not @log_blocks[log].is_full()
-  proved require sector < blocks * pages, @is_valid()
+  require log < logs, sector < blocks * pages
+  proved require not @log_blocks[log].is_full(), @is_valid()
   claim @has_mapped(log, sector, old self) and result == not (old self).is_in_a_log(sector)
   claim every block in 0..blocks {
     @logged.has(block) == (block == sector / pages or (old @logged).has(block))
@@ -168,7 +172,8 @@ inline fn Layout.note_write<blocks, pages, logs>(
   contents: [u8],
   is_first: Bool,
 ) {
-  proved require sector < blocks * pages, @counts_are_right()
+  require sector < blocks * pages
+  proved require @counts_are_right()
   proved require if @chip.is_truthful { is_first == (@latest_write(sector) is none) }
   claim @has_one_more_write(sector, contents, old self) and @counts_are_right()
   claim every block in 0..blocks {
@@ -200,15 +205,24 @@ inline fn Layout.note_write<blocks, pages, logs>(
   if is_first and logical.written < pages { logical.written += 1 }
 }
 
+// Checks a block that a log names, so that it can index the tables without the help of `is_valid`.
+fn on_card<blocks>(block: Size) -> Size {
+  claim result == block and result < blocks
+
+  if block >= blocks { panic("a log has a sector that's outside the card") }
+  block
+}
+
 // How many pages would be copied if a log were merged now.
 pub fn Layout.copies_needed<blocks, pages, logs>(self, log: Size) -> Int {
-  proved require log < logs, @is_valid()
+  require log < logs
+  proved require @is_valid()
   claim if @chip.is_truthful { result == @copies_to_merge(log) }
 
   log_block = @log_blocks[log]
   if log_block.ordered_block() is some(block) {
     proof rest_of_block(self, log, block)
-    return Int(@logical_blocks[block].written) - log_block.size
+    return Int(@logical_blocks[on_card<blocks>(block)].written) - log_block.size
   }
 
   var counted = BlockSet<blocks>.new(), copies = 0
@@ -221,7 +235,7 @@ pub fn Layout.copies_needed<blocks, pages, logs>(self, log: Size) -> Int {
 
     proof gathering_one_more_page(@latest, log_block, page)
     sector = log_block.sector_at(page) else continue
-    block = sector / pages
+    block = on_card<blocks>(sector / pages)
     if not counted.has(block) { copies += @logical_blocks[block].written }
     counted.add(block)
   }
@@ -231,7 +245,8 @@ pub fn Layout.copies_needed<blocks, pages, logs>(self, log: Size) -> Int {
 
 // Empties a log in the cheapest way that it allows.
 pub fn Layout.merge<blocks, pages, logs>(edit self, log: Size) -> Report {
-  proved require log < logs, @is_valid()
+  require log < logs
+  proved require @is_valid()
   claim @is_valid() and @has_emptied(log, old self)
   claim Flash.copy_page.calls.size == result.copies and Flash.erase.calls.size == result.erasures
   claim if result.merge == :promoted { result.copies == 0 and result.erasures == 1 }
@@ -242,12 +257,14 @@ pub fn Layout.merge<blocks, pages, logs>(edit self, log: Size) -> Report {
   claim result.merge is not none
     and (result.merge == :promoted) == (old @log_blocks)[log].can_be_promoted()
 
-  if @log_blocks[log].ordered_block() is some(block) { @complete(log, block) } else { @gather(log) }
+  block = @log_blocks[log].ordered_block() else return @gather(log)
+  @complete(log, on_card<blocks>(block))
 }
 
 // Copies the rest of a block into the log that has its start, which then swaps roles with its home.
 inline fn Layout.complete<blocks, pages, logs>(edit self, log: Size, block: Size) -> Report {
-  proved require log < logs and @log_blocks[log].ordered_block() == block, @is_valid()
+  require log < logs, block < blocks
+  proved require @log_blocks[log].ordered_block() == block, @is_valid()
   claim @is_valid() and @has_emptied(log, old self)
   claim Flash.copy_page.calls.size == result.copies and Flash.erase.calls.size == result.erasures
   claim result.merge == if (old @log_blocks)[log].is_full() { :promoted } else { :completed }
@@ -272,7 +289,8 @@ inline fn Layout.complete<blocks, pages, logs>(edit self, log: Size, block: Size
 fn Layout.gather<blocks, pages, logs>(edit self, log: Size) -> Report {
   spec before = (old @log_blocks)[log]
 
-  proved require log < logs, @is_valid()
+  require log < logs
+  proved require @is_valid()
   claim @is_valid() and @has_emptied(log, old self) and @has_same_writes(old self)
   claim Flash.copy_page.calls.size == result.copies and Flash.erase.calls.size == result.erasures
   claim result.merge == :gathered and result.copies <= pages * pages
@@ -292,7 +310,7 @@ fn Layout.gather<blocks, pages, logs>(edit self, log: Size) -> Report {
 
     // Moving a block supersedes its other pages in this log, so no block is moved twice.
     sector = @log_blocks[log].sector_at(page) else continue
-    copies += @move_to_spare(sector / pages)
+    copies += @move_to_spare(on_card<blocks>(sector / pages))
     moved += 1
   }
 
@@ -301,7 +319,8 @@ fn Layout.gather<blocks, pages, logs>(edit self, log: Size) -> Report {
 }
 
 inline fn Layout.erase_log<blocks, pages, logs>(edit self, log: Size) {
-  proved require log < logs and @log_blocks[log].is_stale(), @is_valid()
+  require log < logs
+  proved require @log_blocks[log].is_stale(), @is_valid()
   claim @is_valid() and @log_blocks[log].is_empty()
   claim every other in 0..logs {
     other == log or identical(@log_blocks[other], (old @log_blocks)[other])
@@ -316,8 +335,9 @@ inline fn Layout.erase_log<blocks, pages, logs>(edit self, log: Size) {
 }
 
 // Returns the number of copies.
-inline fn Layout.move_to_spare<blocks, pages, logs>(edit self, block: Size) -> Int {
-  proved require block < blocks, @is_valid()
+inline fn Layout.move_to_spare<blocks, pages, logs>(edit self, block: Size) -> u8 {
+  require block < blocks
+  proved require @is_valid()
   claim @is_valid() and @has_given_up(block, old self)
   claim Flash.copy_page.calls.size == result and Flash.erase.calls.size == 1
   claim 0 <= result <= pages
@@ -340,10 +360,11 @@ fn Layout.move_block<blocks, pages, logs>(
   block: Size,
   new_home: u16,
   first_missing: Size,
-) -> Int {
+) -> u8 {
   spec before = old @logical_blocks[block]
 
-  proved require block < blocks, first_missing <= @logical_blocks[block].extent, @is_valid()
+  require block < blocks
+  proved require first_missing <= @logical_blocks[block].extent, @is_valid()
   proved require @can_be_home(block, new_home, first_missing)
   claim @tables_know_the_logs() and @has_no_sector_twice() and @has_given_up(block, old self)
   claim @logical_blocks
@@ -407,8 +428,9 @@ fn copy_pages<blocks, pages>(
   first: Size,
   end: Size,
   latest: ProofOnly<[Contents; pages]>,
-) -> Int {
-  require first <= end <= pages
+) -> u8 {
+  require end <= pages <= 255
+  proved require first <= end
   proved require old_home < blocks and new_home < blocks and chip.is_erased_from(new_home, first)
   proved require every page in 0..pages {
     if newer[page] is some(at) { at.home < blocks and at.page < pages }
@@ -434,9 +456,10 @@ fn copy_pages<blocks, pages>(
 
   claim Flash.copy_page.calls.size == result and 0 <= result <= pages - first
 
-  var copies = 0
+  var copies: u8 = 0
   for page in first..end {
-    invariant Flash.copy_page.calls.size == copies and 0 <= copies <= page - first
+    invariant 0 <= copies <= page - first
+    invariant Flash.copy_page.calls.size == copies
     invariant chip.has_only_changed(new_home, first, page, old chip)
     invariant if chip.is_truthful {
       (old chip).is_truthful
@@ -464,7 +487,7 @@ spec fn newest<blocks, pages>(
 
 // Takes all of a block's sectors out of the logs, in one pass, and returns the page that had each.
 fn Layout.take_from_logs<blocks, pages, logs>(edit self, block: Size) -> [LogPage?; pages] {
-  proved require block < blocks
+  require block < blocks
   claim @has_given_up(block, old self)
   claim (old self).lists_block(block, result)
 

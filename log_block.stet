@@ -123,12 +123,14 @@ pub fn LogBlock.has_block<pages>(self, block: Size) -> Bool {
 
 // Records a sector in the next page, and returns that page.
 pub fn LogBlock.append<pages>(edit self, sector: Size) -> Size {
-  require @size < pages, sector < no_sector
+  require sector < no_sector
   claim result == old @size and @size == old @size + 1 and @home == old @home
   claim if (old self).is_continued_by(sector) { @ordered_block() == sector / pages }
   claim every page in 0..pages {
     @sector_at(page) == if page == result { sector } else { (old self).sector_at(page) }
   }
+
+  if @is_full() { panic("a full log was appended to") }
 
   page = Int(@size)
   @is_in_order = if page == 0 {
