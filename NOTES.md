@@ -1,9 +1,11 @@
 # Notes
 
 ## Open questions
-- **Should a card survive a loss of power?** SPEC.md doesn't say so, and it doesn't: the map is kept only in RAM, and can't be rebuilt from the chip. Bad blocks and static wear leveling are left out for the same reason.
-- **Should an old, costly log ever be merged first?** SPEC.md says never, so logs full of scattered pages that nobody writes again can stay for good, and later writes share the logs that are left.
+- **Should an old, costly log ever be merged first?** SPEC.md says never, so logs full of scattered pages that nobody writes again can stay for good, and later writes share the logs that are left. It takes little: after 1,000 random writes to `Mapping<1024, 64, 8>`, 100 hot sectors cost 17 copies for each write in place of 0.4. Merging a log that has long been idle would free it, but breaks rule 4.
+- **Should a card survive a loss of power?** SPEC.md doesn't say so, and it doesn't: the map is kept only in RAM, and can't be rebuilt from the chip. Bad blocks are left out for the same reason.
 - **Should a chip that misreports its pages be noticed?** SPEC.md has no faulty chips, and it isn't. If `is_programmed` wrongly says no, a merge leaves that sector behind, and it then reads as 0xff.
+- **Should wear be leveled?** SPEC.md doesn't ask, and it isn't. A gathered log keeps its block, so a million writes to one sector of that card erase two blocks about 7,800 times each, and no others. Giving logs other blocks in turn would spread that, for some extra copies.
+- **Should a rewrite that starts over get a new log?** It stays in the log that it began, so writing a block's first two sectors and then all of it in order ends in no promotion, and the block may be gathered later. A new log would save that, but each rewrite of a hot first sector would then take one too.
 
 ## Rules that must always hold
 1. Every sector reads back its latest write.
