@@ -1,6 +1,5 @@
 // The page-by-page map of one log block. Writes are appended to it, whichever sectors they're for.
 
-import hint
 import ./flash { Address }
 
 // Marks a page that's unused, or whose sector has a newer copy somewhere else.
@@ -214,12 +213,11 @@ pub fn LogBlock.give_up<pages>(edit self, block: Size, edit found: [LogPage?; pa
     }
   }
 
-  // If this were inlined, a merge would be unrolled over small logs, with all their tables copied
-  // to the stack.
-  hint.no_inline()
-
   first = u32(block * pages)
-  for page in 0..pages {
+
+  // With a fixed count, a merge would be unrolled over small logs, and all their tables would be
+  // copied to the stack. The size is never more than `pages`, but a user's release can't see that.
+  for page in 0..min(Int(@size), pages) {
     invariant every left in page..pages { @sector_at(left) == (old self).sector_at(left) }
 
     // As in `has_block`, one comparison rules out both other blocks and superseded pages.
