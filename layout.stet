@@ -493,6 +493,7 @@ fn Layout.take_from_logs<blocks, pages, logs>(edit self, block: Size) -> [LogPag
 
   var found: [LogPage?; pages] = [none; pages]
   for log, edit log_block in @log_blocks {
+    // The logs so far have given up the block, and the rest are untouched.
     invariant every done in 0..log {
       @log_blocks[done].has_given_up(block, (old @log_blocks)[done])
     }

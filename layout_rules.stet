@@ -398,6 +398,8 @@ proof fn rest_of_block<blocks, pages, logs>(
 
   size = Int(layout.log_blocks[log].size)
   prove layout.log_blocks[log].sector_at(size - 1) == block * pages + size - 1
+
+  // Blocks of many pages need these steps.
   if layout.chip.is_truthful {
     prove every page in 0..size { layout.latest[block][page] is not none } by {
       prove layout.log_blocks[log].sector_at(page) == block * pages + page
@@ -462,6 +464,8 @@ pub proof fn completing_is_cheaper<blocks, pages, logs>(
       and layout.log_blocks[ordered].ordered_block() is some(block)
       and layout.log_blocks[other].has_block_before(block, pages) {
     rest_of_block(layout, ordered, block)
+
+    // A block has only one ordered log, so the other would be gathered.
     prove layout.log_blocks[other].ordered_block() is none
     gathering_copies_each_block(layout.latest, layout.log_blocks[other], block)
   }
