@@ -1,5 +1,5 @@
 // A flash chip in memory. It counts the work that it does, and panics if a caller breaks one of
-// the rules of flash, where a real chip would silently corrupt its data.
+// the rules of flash, where a real chip would silently corrupt its data. Its power can be cut.
 
 pub module
 
@@ -18,6 +18,9 @@ pub type SimulatedFlash {
   blocks: List<Block>,
   programmed: List<Bool>,  // This has an item for each page.
   bytes: List<u8>,         // Only the bytes of programmed pages mean anything.
+
+  // How many more changes it makes before it loses power, or none if no cut is due.
+  changes_left: Size? = none,
 }
   claim @blocks.size == @shape.blocks and @programmed.size == @shape.blocks * @shape.pages_per_block
   claim @bytes.size == @programmed.size * @shape.page_size
@@ -46,6 +49,16 @@ pub fn SimulatedFlash.wear(self, block: Size) -> Int {
   @blocks[block].erasures
 }
 
+// Makes the chip lose power after some more changes, each of which is a program, a copy or an
+// erasure. It then drops every later change, and doesn't count it as work. It still answers reads.
+pub fn SimulatedFlash.cut_power_after(edit self, changes: Size) { @changes_left = changes }
+
+// Ends a cut, or calls off one that's due.
+pub fn SimulatedFlash.restore_power(edit self) { @changes_left = none }
+
+// Whether the next change would be made.
+pub fn SimulatedFlash.has_power(self) -> Bool { @changes_left != 0 }
+
 pub SimulatedFlash is Flash {
   fn geometry(self) -> Geometry { @shape }
 
@@ -64,6 +77,8 @@ pub SimulatedFlash is Flash {
   fn is_programmed(self, address: Address) -> Bool { @programmed[@page_index(address)] }
 
   fn program(edit self, address: Address, contents: [u8]) {
+    if not @draw_power() { return }
+
     size = @shape.page_size
     if contents.size != size { panic("a page's contents aren't one page long") }
 
@@ -73,6 +88,8 @@ pub SimulatedFlash is Flash {
   }
 
   fn copy_page(edit self, source: Address, target: Address) {
+    if not @draw_power() { return }
+
     source_index = @page_index(source)
     if not @programmed[source_index] { panic("an erased page was copied") }
 
@@ -83,12 +100,24 @@ pub SimulatedFlash is Flash {
   }
 
   fn erase(edit self, block: Size) {
+    if not @draw_power() { return }
+
     first = @page_index(Address { block, page: 0 })
     @programmed[first..first + @shape.pages_per_block].fill(false)
     @blocks[block].next_page = 0
     @blocks[block].erasures += 1
     @work.erasures += 1
   }
+}
+
+// Counts a change toward a cut. Returns false if it has to be dropped. Such a change isn't checked
+// against the rules, since its caller takes the earlier ones to have been made.
+fn SimulatedFlash.draw_power(edit self) -> Bool {
+  left = @changes_left else return true
+  if left == 0 { return false }
+
+  @changes_left = left - 1
+  true
 }
 
 // Marks a page as programmed, if the rules allow that, and returns its index.

@@ -38,6 +38,31 @@ test "an erasure clears one block, whose pages can then be used again" {
   expect chip.wear(0) == 1 and chip.wear(1) == 0
 }
 
+test "a cut drops every change after the given number, until the power is restored" {
+  var chip = small_chip()
+  changes = each(0..=4)
+  chip.cut_power_after(changes)
+  with Flash = edit chip {
+    Flash.program(at(0, 0), [1, 2])
+    Flash.copy_page(at(0, 0), at(1, 0))
+    Flash.erase(0)
+    expect Flash.is_programmed(at(0, 0)) == (changes is 1 | 2)
+    expect contents(at(1, 0)) == if changes >= 2 { [1, 2] } else { [0xff, 0xff] }
+  }
+
+  expect chip.work
+    == Work { programs: Int(changes >= 1), copies: Int(changes >= 2), erasures: Int(changes >= 3) }
+  expect chip.wear(0) == Int(changes >= 3) and chip.has_power() == (changes == 4)
+
+  chip.restore_power()
+  with Flash = edit chip {
+    for page in 1..4 { Flash.program(at(1, page), [3, 4]) }
+    expect contents(at(1, 3)) == [3, 4]
+  }
+
+  expect chip.has_power()
+}
+
 type BlockNumber = Size where it < 2
 type PageNumber = Size where it < 4
 
