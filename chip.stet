@@ -4,7 +4,7 @@
 // The rules of flash are what callers have to prove here. All that the proofs assume of a real chip
 // is that it behaves like this model.
 
-import ./flash { Address, Flash, erased_byte }
+import ./flash { Address, Flash, Spare, erased_byte }
 
 // What a page was programmed with, or none if it's erased.
 pub type Contents = List<u8>?
@@ -111,13 +111,13 @@ pub fn Chip.is_programmed<blocks, pages>(edit self, address: Address) -> Bool {
   answer
 }
 
-pub fn Chip.program<blocks, pages>(edit self, address: Address, contents: [u8]) {
+pub fn Chip.program<blocks, pages>(edit self, address: Address, contents: [u8], spare: Spare) {
   proved require @may_program(address)
-  claim Flash.program.calls.size == 1 and Flash.program(address, contents) called
+  claim Flash.program.calls.size == 1 and Flash.program(address, contents, spare) called
   claim @at(address.block, address.page) == contents and @is_truthful == old @is_truthful
   claim @has_only_changed(address.block, address.page, address.page + 1, old self)
 
-  Flash.program(address, contents)
+  Flash.program(address, contents, spare)
   @contents = proof_only(
     @contents.with_item_at(
       address.block,
@@ -126,16 +126,16 @@ pub fn Chip.program<blocks, pages>(edit self, address: Address, contents: [u8]) 
   )
 }
 
-pub fn Chip.copy_page<blocks, pages>(edit self, source: Address, target: Address) {
+pub fn Chip.copy_page<blocks, pages>(edit self, source: Address, target: Address, spare: Spare) {
   proved require @may_program(target)
   proved require source.block < blocks and source.page < pages
   proved require if @is_truthful { @at(source.block, source.page) is not none }
-  claim Flash.copy_page.calls.size == 1 and Flash.copy_page(source, target) called
+  claim Flash.copy_page.calls.size == 1 and Flash.copy_page(source, target, spare) called
   claim @at(target.block, target.page) == ((old self).at(source.block, source.page) else [])
   claim @has_only_changed(target.block, target.page, target.page + 1, old self)
   claim @is_truthful == old @is_truthful
 
-  Flash.copy_page(source, target)
+  Flash.copy_page(source, target, spare)
   @contents = proof_only(
     @contents.with_item_at(
       target.block,

@@ -12,8 +12,13 @@ pub data Geometry { blocks: Size, pages_per_block: Size, page_size: Size }
 // Where a page is on the chip. Pages are numbered from 0 in each block.
 pub data Address { block: Size, page: Size }
 
+// The spare bytes that a page carries beside its contents.
+pub type Spare = [u8; 16]
+
 // A page can be programmed once, and then not again until its whole block has been erased. A
-// block's pages are programmed in rising order, though some may be skipped.
+// block's pages are programmed in rising order, though some may be skipped. If the power fails,
+// each program, copy or erasure has to happen whole or not at all, and in the order that they were
+// asked.
 pub port Flash {
   geometry() readonly -> Geometry
 
@@ -21,14 +26,17 @@ pub port Flash {
   read(address: Address, edit buffer: [u8]) readonly
 
   // Whether a page has been programmed since its block was erased, even with nothing but erased
-  // bytes. A real driver keeps a mark for this in the page's spare area.
+  // bytes. A real driver keeps a mark of its own for this in the page's spare area.
   is_programmed(address: Address) readonly -> Bool
 
-  program(address: Address, contents: [u8])
+  // The spare bytes that a page was programmed or copied with, or erased bytes if it's erased.
+  read_spare(address: Address) readonly -> Spare
 
-  // Programs one page with the contents of another. The chip or its driver does this, so that the
-  // mapping needs no RAM for a page.
-  copy_page(source: Address, target: Address)
+  program(address: Address, contents: [u8], spare: Spare)
+
+  // Programs one page with the contents of another, and with new spare bytes. The chip or its
+  // driver does this, so that the mapping needs no RAM for a page.
+  copy_page(source: Address, target: Address, spare: Spare)
 
   erase(block: Size)
 }

@@ -11,9 +11,10 @@ part layout_rules
 
 import ./block_set { BlockSet }
 import ./chip { Chip, Contents, all_erased }
-import ./flash { Address, Flash }
+import ./flash { Address, Flash, Spare }
 import ./hybridflash { Merge, Report }
 import ./log_block { LogBlock, LogPage }
+import ./tag { LogEntry, Stamp, Tag, stamp_after }
 
 type LogicalBlock<pages> {
   home: u16,
@@ -27,7 +28,8 @@ pub type Layout<blocks, pages, logs> {
 
   // The blocks that have a sector in a log. Others need no search.
   pub readonly logged: BlockSet<blocks>,
-  spare: u16,  // A block that's erased.
+  spare: u16,             // A block that's erased.
+  next_stamp: Stamp = 0,  // It's later than that of any page on the chip.
   pub readonly chip: Chip<blocks + logs + 1, pages>,
 
   // What each sector should read as, by its block and position. Only proofs have this.
@@ -125,7 +127,8 @@ pub fn Layout.write_at_home<blocks, pages, logs>(edit self, sector: Size, conten
   claim identical(@log_blocks, old @log_blocks)
   claim Flash.program.calls.size == 1
 
-  @chip.program(@home_address(sector), contents)
+  tag = @new_tag(sector / pages, none)
+  @chip.program(@home_address(sector), contents, tag)
   @note_write(sector, contents, true)
   proof stays_in_a_log(old self, self, -1)
 }
@@ -139,11 +142,22 @@ pub fn Layout.append<blocks, pages, logs>(edit self, log: Size, sector: Size, co
 
   is_first = @map_to_log(log, sector) and not @chip.is_programmed(@home_address(sector))
   prove if @chip.is_truthful { is_first == ((old self).latest_write(sector) is none) }
-  @chip.program(Address { block: @log_blocks[log].home, page: @log_blocks[log].size - 1 }, contents)
+  tag = @new_tag(sector / pages, LogEntry { log: u16(log), position: u8(sector % pages) })
+  address = Address { block: @log_blocks[log].home, page: @log_blocks[log].size - 1 }
+  @chip.program(address, contents, tag)
   @note_write(sector, contents, is_first)
   proof joins_a_log(old self, self, log, sector)
   prove if @chip.is_truthful { @logs_have_latest() }
   prove if @chip.is_truthful { @homes_have_the_rest() }
+}
+
+// Returns the spare bytes for a page of a block that's newer than all those before it.
+inline fn Layout.new_tag<blocks, pages, logs>(edit self, block: Size, entry: LogEntry?) -> Spare {
+  require block < blocks
+
+  tag = Tag { stamp: @next_stamp, block: u16(block), entry }
+  @next_stamp = stamp_after(@next_stamp)
+  tag.encode<blocks, logs>()
 }
 
 // Maps a sector to a log's next page. Returns true if it wasn't in any log before.
@@ -388,6 +402,7 @@ fn Layout.move_block<blocks, pages, logs>(
   LogicalBlock { home: old_home, extent, .. } = @logical_blocks[block]
   proof newest_is_latest(old self, block, newer)
   proof nothing_past_extent(old self, block, first_missing)
+  tag = @new_tag(block, none)
   copies = copy_pages(
     edit @chip,
     newer,
@@ -395,6 +410,7 @@ fn Layout.move_block<blocks, pages, logs>(
     new_home,
     first_missing,
     extent,
+    tag,
     proof_only(@latest[block]),
   )
   @logical_blocks[block].home = new_home
@@ -427,6 +443,7 @@ fn copy_pages<blocks, pages>(
   new_home: u16,
   first: Size,
   end: Size,
+  tag: Spare,
   latest: ProofOnly<[Contents; pages]>,
 ) -> u8 {
   require end <= pages <= 255
@@ -469,7 +486,7 @@ fn copy_pages<blocks, pages>(
 
     source = newer[page]?.address() else Address { block: old_home, page }
     if newer[page] is none and not chip.is_programmed(source) { continue }
-    chip.copy_page(source, Address { block: new_home, page })
+    chip.copy_page(source, Address { block: new_home, page }, tag)
     copies += 1
   }
 

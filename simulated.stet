@@ -5,7 +5,7 @@ pub module
 
 must only panic explicitly
 
-import ./flash { Address, Flash, Geometry, erased_byte }
+import ./flash { Address, Flash, Geometry, Spare, erased_byte }
 
 // What a chip has done since it was made. A copy isn't counted as a program too.
 pub data Work { programs: Int = 0, copies: Int = 0, erasures: Int = 0 }
@@ -17,13 +17,14 @@ pub type SimulatedFlash {
   pub readonly work: Work = Work {},
   blocks: List<Block>,
   programmed: List<Bool>,  // This has an item for each page.
+  spares: List<Spare>,     // So has this.
   bytes: List<u8>,         // Only the bytes of programmed pages mean anything.
 
   // How many more changes it makes before it loses power, or none if no cut is due.
   changes_left: Size? = none,
 }
   claim @blocks.size == @shape.blocks and @programmed.size == @shape.blocks * @shape.pages_per_block
-  claim @bytes.size == @programmed.size * @shape.page_size
+  claim @spares.size == @programmed.size and @bytes.size == @programmed.size * @shape.page_size
 
 // Makes a chip on which every page is erased.
 pub fn SimulatedFlash.new(geometry: Geometry) -> SimulatedFlash {
@@ -32,6 +33,7 @@ pub fn SimulatedFlash.new(geometry: Geometry) -> SimulatedFlash {
     shape: geometry,
     blocks: List.filled(geometry.blocks, Block {}),
     programmed: List.filled(page_count, false),
+    spares: List.filled(page_count, [u8(0); 16]),
     bytes: List.filled(size_of(page_count, geometry.page_size), u8(0)),
   }
 }
@@ -76,7 +78,12 @@ pub SimulatedFlash is Flash {
 
   fn is_programmed(self, address: Address) -> Bool { @programmed[@page_index(address)] }
 
-  fn program(edit self, address: Address, contents: [u8]) {
+  fn read_spare(self, address: Address) -> Spare {
+    index = @page_index(address)
+    if @programmed[index] { @spares[index] } else { [erased_byte; 16] }
+  }
+
+  fn program(edit self, address: Address, contents: [u8], spare: Spare) {
     if not @draw_power() { return }
 
     size = @shape.page_size
@@ -84,10 +91,11 @@ pub SimulatedFlash is Flash {
 
     index = @use_page(address)
     @bytes[index * size..(index + 1) * size].copy_from(contents)
+    @spares[index] = spare
     @work.programs += 1
   }
 
-  fn copy_page(edit self, source: Address, target: Address) {
+  fn copy_page(edit self, source: Address, target: Address, spare: Spare) {
     if not @draw_power() { return }
 
     source_index = @page_index(source)
@@ -96,6 +104,7 @@ pub SimulatedFlash is Flash {
     target_index = @use_page(target)
     size = @shape.page_size
     @bytes.copy_items(source_index * size, target_index * size, size)
+    @spares[target_index] = spare
     @work.copies += 1
   }
 

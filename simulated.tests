@@ -2,6 +2,8 @@ import runtime
 import sim
 import tasks
 
+const zeros: Spare = [0; 16]
+
 fn small_chip() -> SimulatedFlash {
   SimulatedFlash(Geometry { blocks: 2, pages_per_block: 4, page_size: 2 })
 }
@@ -16,7 +18,7 @@ fn contents(address: Address) -> [u8; 2] {
 
 test "a page is erased until it's programmed" with Flash = small_chip() {
   expect contents(at(1, 2)) == [0xff, 0xff] and not Flash.is_programmed(at(1, 2))
-  Flash.program(at(1, 2), [7, 8])
+  Flash.program(at(1, 2), [7, 8], zeros)
   expect contents(at(1, 2)) == [7, 8] and Flash.is_programmed(at(1, 2))
   expect contents(at(1, 1)) == [0xff, 0xff] and contents(at(1, 3)) == [0xff, 0xff]
 }
@@ -24,13 +26,13 @@ test "a page is erased until it's programmed" with Flash = small_chip() {
 test "an erasure clears one block, whose pages can then be used again" {
   var chip = small_chip()
   with Flash = edit chip {
-    Flash.program(at(0, 3), [1, 2])
-    Flash.copy_page(at(0, 3), at(1, 0))
+    Flash.program(at(0, 3), [1, 2], zeros)
+    Flash.copy_page(at(0, 3), at(1, 0), zeros)
     Flash.erase(0)
     expect contents(at(0, 3)) == [0xff, 0xff] and contents(at(1, 0)) == [1, 2]
 
-    Flash.program(at(0, 0), [3, 4])
-    Flash.program(at(0, 3), [5, 6])
+    Flash.program(at(0, 0), [3, 4], zeros)
+    Flash.program(at(0, 3), [5, 6], zeros)
     expect contents(at(0, 3)) == [5, 6]
   }
 
@@ -43,8 +45,8 @@ test "a cut drops every change after the given number, until the power is restor
   changes = each(0..=4)
   chip.cut_power_after(changes)
   with Flash = edit chip {
-    Flash.program(at(0, 0), [1, 2])
-    Flash.copy_page(at(0, 0), at(1, 0))
+    Flash.program(at(0, 0), [1, 2], zeros)
+    Flash.copy_page(at(0, 0), at(1, 0), zeros)
     Flash.erase(0)
     expect Flash.is_programmed(at(0, 0)) == (changes is 1 | 2)
     expect contents(at(1, 0)) == if changes >= 2 { [1, 2] } else { [0xff, 0xff] }
@@ -56,7 +58,7 @@ test "a cut drops every change after the given number, until the power is restor
 
   chip.restore_power()
   with Flash = edit chip {
-    for page in 1..4 { Flash.program(at(1, page), [3, 4]) }
+    for page in 1..4 { Flash.program(at(1, page), [3, 4], zeros) }
     expect contents(at(1, 3)) == [3, 4]
   }
 
@@ -68,29 +70,32 @@ type PageNumber = Size where it < 4
 
 type Step =
   | program(BlockNumber, PageNumber, u8)
-  | copy_page(BlockNumber, PageNumber, BlockNumber, PageNumber)
+  | copy_page(BlockNumber, PageNumber, BlockNumber, PageNumber, u8)
   | erase(BlockNumber)
 
 // The proofs assume of a chip just what this expects. Steps that break a rule are skipped.
 test "each page has what it was last given since its block was erased" (steps: List<Step>) {
-  var model: [[u8?; 4]; 2] = [[none; 4]; 2]
+  var model: [[u8?; 4]; 2] = [[none; 4]; 2], spares = [[u8(0xff); 4]; 2]
   with Flash = small_chip() {
     for step in steps {
       match step {
         :program(block, page, byte) => if model[block][page..].all(held => held is none) {
-          Flash.program(at(block, page), [byte, byte])
+          Flash.program(at(block, page), [byte, byte], [~byte; 16])
           model[block][page] = byte
+          spares[block][page] = ~byte
         }
-        :copy_page(from_block, from_page, block, page) => {
+        :copy_page(from_block, from_page, block, page, byte) => {
           source = model[from_block][from_page]
           if source is not none and model[block][page..].all(held => held is none) {
-            Flash.copy_page(at(from_block, from_page), at(block, page))
+            Flash.copy_page(at(from_block, from_page), at(block, page), [byte; 16])
             model[block][page] = source
+            spares[block][page] = byte
           }
         }
         :erase(block) => {
           Flash.erase(block)
           model[block] = [none; 4]
+          spares[block] = [0xff; 4]
         }
       }
 
@@ -98,6 +103,7 @@ test "each page has what it was last given since its block was erased" (steps: L
         for page, held in model[block] {
           expect Flash.is_programmed(at(block, page)) == (held is not none)
           expect contents(at(block, page)) == [held else 0xff; 2]
+          expect Flash.read_spare(at(block, page)) == [spares[block][page]; 16]
         }
       }
     }
@@ -126,16 +132,16 @@ table Misuse    | complaint: Str {
 fn commit(misuse: Misuse) {
   var short = [u8(0)]
   with Flash = small_chip() {
-    Flash.program(at(0, 1), [0xff, 0xff])
-    Flash.program(at(1, 1), [1, 2])
+    Flash.program(at(0, 1), [0xff, 0xff], zeros)
+    Flash.program(at(1, 1), [1, 2], zeros)
     match misuse {
-      :program_twice => Flash.program(at(0, 1), [3, 4])
-      :copy_over => Flash.copy_page(at(1, 1), at(0, 1))
-      :go_backward => Flash.program(at(0, 0), [3, 4])
-      :copy_erased => Flash.copy_page(at(0, 0), at(1, 2))
-      :past_block => Flash.program(at(0, 6), [3, 4])
+      :program_twice => Flash.program(at(0, 1), [3, 4], zeros)
+      :copy_over => Flash.copy_page(at(1, 1), at(0, 1), zeros)
+      :go_backward => Flash.program(at(0, 0), [3, 4], zeros)
+      :copy_erased => Flash.copy_page(at(0, 0), at(1, 2), zeros)
+      :past_block => Flash.program(at(0, 6), [3, 4], zeros)
       :past_chip => Flash.erase(2)
-      :short_page => Flash.program(at(0, 2), short)
+      :short_page => Flash.program(at(0, 2), short, zeros)
       :short_buffer => Flash.read(at(0, 1), edit short)
     }
   }

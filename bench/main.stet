@@ -2,7 +2,7 @@
 // reads the whole card, and exits with 1 if a sector is wrong.
 
 import random
-import ../flash { Address, Flash, Geometry }
+import ../flash { Address, Flash, Geometry, Spare }
 import ../hybridflash { Mapping }
 import ../simulated { SimulatedFlash }
 
@@ -57,8 +57,9 @@ IdleFlash is Flash {
   fn geometry(self) -> Geometry { geometry }
   fn read(self, _address: Address, edit _buffer: [u8]) {}
   fn is_programmed(self, _address: Address) -> Bool { true }
-  fn program(self, _address: Address, _contents: [u8]) {}
-  fn copy_page(self, _source: Address, _target: Address) {}
+  fn read_spare(self, _address: Address) -> Spare { [0; 16] }
+  fn program(self, _address: Address, _contents: [u8], _spare: Spare) {}
+  fn copy_page(self, _source: Address, _target: Address, _spare: Spare) {}
   fn erase(self, _block: Size) {}
 }
 

@@ -69,7 +69,7 @@ test "a sector of erased bytes is a write like any other" with Flash = chip_of(4
 type LostMarks {}
 
 LostMarks is Flash {
-  forward geometry, read, program, copy_page, erase
+  forward geometry, read, read_spare, program, copy_page, erase
 
   fn is_programmed(self, _address: Address) -> Bool { false }
 }
