@@ -97,6 +97,31 @@ pub fn Chip.format<blocks, pages>() -> Chip<blocks, pages> {
   Chip { contents: all_erased<blocks, pages>(), is_truthful: proof_only(true) }
 }
 
+// A chip that may hold anything.
+pub fn Chip.unread<blocks, pages>() -> Chip<blocks, pages> {
+  Chip { contents: all_erased<blocks, pages>(), is_truthful: proof_only(true) }
+}
+
+// Asks whether a page is programmed, and takes the chip's word for it.
+pub fn Chip.discover<blocks, pages>(edit self, address: Address) -> Bool {
+  proved require address.block < blocks and address.page < pages
+
+  answer = Flash.is_programmed(address)
+  @contents = proof_only(
+    @contents.with_item_at(
+      address.block,
+      @contents[address.block].with_item_at(address.page, if answer { [] } else { none }),
+    )
+  )
+  answer
+}
+
+pub fn Chip.read_spare<blocks, pages>(self, address: Address) -> Spare {
+  proved require address.block < blocks and address.page < pages
+
+  Flash.read_spare(address)
+}
+
 pub fn Chip.is_programmed<blocks, pages>(edit self, address: Address) -> Bool {
   proved require address.block < blocks and address.page < pages
   claim Flash.is_programmed.calls.size == 1

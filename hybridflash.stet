@@ -54,6 +54,13 @@ WrongChip is Shown {
   }
 }
 
+// The chip has pages that were written with other sizes, or by something else.
+pub data WrongCard {}
+
+WrongCard is Shown {
+  fn text(self) -> Text { "the chip doesn't hold a card of these sizes" }
+}
+
 // The map of a card that offers `blocks` blocks of `pages` sectors, and has `logs` log blocks. It's
 // unique because two copies of it would program the same pages.
 pub unique type Mapping<blocks, pages, logs> {
@@ -114,13 +121,29 @@ pub fn Mapping.format<blocks, pages, logs>() -> Mapping<blocks, pages, logs> fai
     every sector in 0..blocks * pages { result.latest_write(sector) is none }
   }
 
+  sector_size = check_chip<blocks, pages, logs>()
+  Mapping { sector_size, layout: Layout<blocks, pages, logs>.format() }
+}
+
+// Rebuilds the map of a card from the chip alone.
+pub fn Mapping.mount<blocks, pages, logs>() -> Mapping<blocks, pages, logs>
+    fails WrongChip | WrongCard uses Flash {
+  require blocks >= 1, pages >= 2, logs >= 1
+  require pages <= 255, blocks + logs + 1 <= 1 << 16
+
+  sector_size = check_chip<blocks, pages, logs>()
+  Mapping { sector_size, layout: Layout<blocks, pages, logs>.mount() }
+}
+
+// Refuses a chip that doesn't fit, and returns the size of a sector.
+fn check_chip<blocks, pages, logs>() -> Size fails WrongChip {
   geometry = Flash.geometry()
   blocks_needed = blocks + logs + 1
   if geometry.blocks < blocks_needed or geometry.pages_per_block != pages {
     fail WrongChip { blocks_needed, pages_needed: pages }
   }
 
-  Mapping { sector_size: geometry.page_size, layout: Layout<blocks, pages, logs>.format() }
+  geometry.page_size
 }
 
 pub fn Mapping.sector_count<blocks, pages, logs>(self) -> Int { blocks * pages }

@@ -7,13 +7,14 @@
 // Some steps are separate functions only to keep their proofs small. Those are inline, so that they
 // cost no stack.
 
-part layout_rules
+part layout_rules, mounting
 
 import ./block_set { BlockSet }
 import ./chip { Chip, Contents, all_erased }
 import ./flash { Address, Flash, Spare }
-import ./hybridflash { Merge, Report }
+import ./hybridflash { Merge, Report, WrongCard }
 import ./log_block { LogBlock, LogPage }
+import ./survey { Survey, read_tag, survey }
 import ./tag { LogEntry, Stamp, Tag, stamp_after }
 
 type LogicalBlock<pages> {
@@ -44,15 +45,7 @@ pub fn Layout.format<blocks, pages, logs>() -> Layout<blocks, pages, logs> {
   claim every sector in 0..blocks * pages { result.latest_write(sector) is none }
   claim every log in 0..logs { result.log_blocks[log].is_empty() }
 
-  var layout = Layout {
-    logical_blocks: [LogicalBlock<pages> { home: 0 }; blocks],
-    log_blocks: [LogBlock<pages>.new(0); logs],
-    logged: BlockSet<blocks>.new(),
-    spare: u16(blocks + logs),
-    chip: Chip<blocks + logs + 1, pages>.format(),
-    latest: all_erased<blocks, pages>(),
-  }
-
+  var layout = Layout<blocks, pages, logs>.blank(Chip<blocks + logs + 1, pages>.format())
   for block, edit logical in layout.logical_blocks {
     invariant every other in 0..blocks {
       layout.logical_blocks[other]
@@ -67,6 +60,23 @@ pub fn Layout.format<blocks, pages, logs>() -> Layout<blocks, pages, logs> {
   }
 
   layout
+}
+
+// Returns a layout with nothing written, whose logical blocks and logs still need their homes.
+inline fn Layout.blank<blocks, pages, logs>(
+  take chip: Chip<blocks + logs + 1, pages>,
+) -> Layout<blocks, pages, logs> {
+  require blocks >= 1, pages >= 2, logs >= 1
+  require pages <= 255, blocks + logs + 1 <= 1 << 16
+
+  Layout {
+    logical_blocks: [LogicalBlock<pages> { home: 0 }; blocks],
+    log_blocks: [LogBlock<pages>.new(0); logs],
+    logged: BlockSet<blocks>.new(),
+    spare: u16(blocks + logs),
+    chip,
+    latest: all_erased<blocks, pages>(),
+  }
 }
 
 pub fn Layout.locate<blocks, pages, logs>(self, sector: Size) -> Address {

@@ -10,12 +10,16 @@ mkdir -p tmp/memory
 measure() {
   blocks=$1 pages=$2 logs=$3
   cat > tmp/memory/card.stet <<END
-import ../../hybridflash { Mapping, Refusal, Report, WrongChip }
+import ../../hybridflash { Mapping, Refusal, Report, WrongCard, WrongChip }
 
 pub type Card { mapping: Mapping<$blocks, $pages, $logs> }
 
 export fn Card.format() -> Card fails WrongChip {
   Card { mapping: Mapping<$blocks, $pages, $logs>.format() }
+}
+
+export fn Card.mount() -> Card fails WrongChip | WrongCard {
+  Card { mapping: Mapping<$blocks, $pages, $logs>.mount() }
 }
 
 export fn Card.write(edit self, sector: Int, contents: [u8]) -> Report fails Refusal {

@@ -1,22 +1,29 @@
 // Each write has to report what the plain version does, and each sector has to read back. The chip
-// stops any of these tests if a page is programmed twice.
+// stops any of these tests if a page is programmed twice. The plain version never stops, so a card
+// that's mounted again has to carry on as if it hadn't either.
 
 import ../hybridflash { Merge }
 import ./card { Card }
 import ./plain { Plain }
 import ./traffic { mixed_traffic }
 
-// Returns the kinds of merge that the writes caused.
+// Returns the kinds of merge that the writes caused. A second card takes the same writes, and is
+// mounted again each time before it's read.
 fn compare<blocks, pages, logs>(traffic: [Int], read_interval: Int) -> Set<Merge> {
   var card = Card<blocks, pages, logs>.new(), plain = Plain(pages, logs), merges = Set<Merge>()
+  var stopped = Card<blocks, pages, logs>.new()
   for step, sector in traffic {
     report = card.write(sector)
-    expect report == plain.write(sector)
+    expect report == plain.write(sector) and report == stopped.write(sector)
     if report.merge is some(merge) { merges.add(merge) }
-    if step % read_interval == 0 { expect card.reads_back() }
+    if step % read_interval == 0 {
+      stopped.restart()
+      expect card.reads_back() and stopped.reads_back()
+    }
   }
 
-  expect card.reads_back()
+  stopped.restart()
+  expect card.reads_back() and stopped.reads_back()
   merges
 }
 

@@ -23,6 +23,19 @@ pub fn Card.new<blocks, pages, logs>() -> Card<blocks, pages, logs> {
   Card { chip, mapping, latest: List.filled(blocks * pages, erased) }
 }
 
+pub fn full_card() -> Card<4, 4, 2> {
+  var card = Card<4, 4, 2>.new()
+  card.fill()
+  card
+}
+
+// Drops the map between calls, and mounts the card again, which mustn't change the chip.
+pub fn Card.restart<blocks, pages, logs>(edit self) {
+  before = @chip.work
+  @mapping = with Flash = edit @chip { Mapping<blocks, pages, logs>.mount() }
+  expect @chip.work == before
+}
+
 // Writes a sector, and expects the report to match the work that the chip really did.
 pub fn Card.write<blocks, pages, logs>(edit self, sector: Int) -> Report {
   number = u32(@history.size)

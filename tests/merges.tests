@@ -2,13 +2,7 @@
 // sectors 4 to 7.
 
 import ../hybridflash { Report }
-import ./card { Card }
-
-fn full_card() -> Card<4, 4, 2> {
-  var card = Card<4, 4, 2>.new()
-  card.fill()
-  card
-}
+import ./card { Card, full_card }
 
 const promoted = Report { merge: :promoted, copies: 0, erasures: 1 }
 
