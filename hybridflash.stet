@@ -24,7 +24,7 @@ import ./layout { Layout, completing_is_cheaper, one_ordered_log_each }
 // - gathered: each block that had a sector in it was copied to a fresh block.
 pub type Merge = promoted | completed | gathered
 
-// The work that a write caused, apart from programming its own page.
+// The work that a write caused, apart from programming its own page, or that a mount did.
 pub data Report { merge: Merge? = none, copies: Int = 0, erasures: Int = 0 }
 
 Report is Shown {
@@ -125,14 +125,16 @@ pub fn Mapping.format<blocks, pages, logs>() -> Mapping<blocks, pages, logs> fai
   Mapping { sector_size, layout: Layout<blocks, pages, logs>.format() }
 }
 
-// Rebuilds the map of a card from the chip alone.
-pub fn Mapping.mount<blocks, pages, logs>() -> Mapping<blocks, pages, logs>
+// Rebuilds the map of a card from the chip alone. If a cut caught a merge moving a block, this
+// finishes that move, and `repair` gets the work that it took. That isn't returned with the map,
+// since taking a pair apart would put a second map on the caller's stack.
+pub fn Mapping.mount<blocks, pages, logs>(edit repair: Report) -> Mapping<blocks, pages, logs>
     fails WrongChip | WrongCard uses Flash {
   require blocks >= 1, pages >= 2, logs >= 1
   require pages <= 255, blocks + logs + 1 <= 1 << 16
 
   sector_size = check_chip<blocks, pages, logs>()
-  Mapping { sector_size, layout: Layout<blocks, pages, logs>.mount() }
+  Mapping { sector_size, layout: Layout<blocks, pages, logs>.mount(edit repair) }
 }
 
 // Refuses a chip that doesn't fit, and returns the size of a sector.

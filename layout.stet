@@ -63,7 +63,7 @@ pub fn Layout.format<blocks, pages, logs>() -> Layout<blocks, pages, logs> {
 }
 
 // Returns a layout with nothing written, whose logical blocks and logs still need their homes.
-inline fn Layout.blank<blocks, pages, logs>(
+fn Layout.blank<blocks, pages, logs>(
   take chip: Chip<blocks + logs + 1, pages>,
 ) -> Layout<blocks, pages, logs> {
   require blocks >= 1, pages >= 2, logs >= 1

@@ -1,7 +1,7 @@
 // Rebuilds a layout from the tags on the chip.
 //
 // - A logical block's home is the oldest block of the chip that has only its sectors, each in its
-//   own position. A newer one is its ordered log.
+//   own position. A newer one is its ordered log, or else a new home that a merge didn't finish.
 // - Any other block that's in use is the log that its pages name.
 // - A sector's latest write is its page with the latest stamp, at home or in a log.
 // - Erased blocks are all alike, so they take the roles that are left.
@@ -12,9 +12,13 @@ part of layout
 type Findings<blocks, pages, logs> {
   taken: BlockSet<blocks + logs + 1>,  // The blocks of the chip that have a role.
   logs_in_use: BlockSet<logs>,
+
+  // A new home whose old one hasn't been erased. It's the spare until it's been finished.
+  unfinished: Survey<pages>? = none,
 }
 
-pub fn Layout.mount<blocks, pages, logs>() -> Layout<blocks, pages, logs> fails WrongCard {
+pub fn Layout.mount<blocks, pages, logs>(edit repair: Report) -> Layout<blocks, pages, logs>
+    fails WrongCard {
   require blocks >= 1, pages >= 2, logs >= 1
   require pages <= 255, blocks + logs + 1 <= 1 << 16
 
@@ -27,6 +31,9 @@ pub fn Layout.mount<blocks, pages, logs>() -> Layout<blocks, pages, logs> fails 
   for home in 0..blocks + logs + 1 { layout.find_role(edit findings, u16(home)) }
   layout.fill_other_roles(edit findings)
   for log in 0..logs { layout.replay_log(log) }
+
+  // Nothing is changed until the whole card has been accepted.
+  repair = if findings.unfinished is some(found) { layout.finish_move(found) } else { Report {} }
   layout
 }
 
@@ -71,11 +78,16 @@ fn Layout.place_other<blocks, pages, logs>(
   home: u16,
   found: Survey<pages>,
 ) fails WrongCard {
-  log = found.log else fail WrongCard {}
-  if findings.logs_in_use.has(log) { fail WrongCard {} }
-
-  findings.logs_in_use.add(log)
-  @log_blocks[log].reset(home)
+  was_being_promoted = found.is_in_position and found.extent == pages
+  if found.log is some(log) and not was_being_promoted {
+    if findings.logs_in_use.has(log) { fail WrongCard {} }
+    findings.logs_in_use.add(log)
+    @log_blocks[log].reset(home)
+  } else {
+    if not found.is_in_position or findings.unfinished is not none { fail WrongCard {} }
+    findings.unfinished = found
+    @spare = home
+  }
 }
 
 // Gives the erased blocks to the logical blocks that are blank, the empty logs and the spare.
@@ -98,7 +110,7 @@ fn Layout.fill_other_roles<blocks, pages, logs>(
     }
   }
 
-  @spare = findings.take_erased(home)
+  if findings.unfinished is none { @spare = findings.take_erased(home) }
 }
 
 // Takes the first block from `first` on that has no role. There are as many blocks as roles, so
@@ -148,4 +160,18 @@ fn Layout.replay_page<blocks, pages, logs>(edit self, log: Size) fails WrongCard
     _ = @map_to_log(log, sector)
     @note_write(sector, [], not has_rival)
   }
+}
+
+// Carries on moving a block to the new home that's standing in as the spare. If that was a log, the
+// log is empty already. A cut leaves the same move for the next mount, with fewer copies to make.
+fn Layout.finish_move<blocks, pages, logs>(edit self, found: Survey<pages>) -> Report {
+  block = on_card<blocks>(found.first.block)
+  old_home = @logical_blocks[block].home
+
+  // An ordered log may have sectors that are past the end of those at home.
+  @logical_blocks[block].extent = max(@logical_blocks[block].extent, found.extent)
+  copies = @move_block(block, @spare, found.extent)
+  @logical_blocks[block].written = found.count + copies
+  @spare = old_home
+  Report { merge: found.interrupted_merge(), copies, erasures: 1 }
 }

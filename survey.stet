@@ -2,7 +2,7 @@
 
 import ./chip { Chip }
 import ./flash { Address }
-import ./hybridflash { WrongCard }
+import ./hybridflash { Merge, WrongCard }
 import ./tag { Stamp, Tag }
 
 pub data Survey<pages> {
@@ -17,6 +17,17 @@ pub data Survey<pages> {
   // The log that its pages were all written to, if they were, and if none was skipped.
   log: u16?,
 } where 1 <= count <= extent <= pages
+
+// For a new home that wasn't finished, the kind of merge that was making it.
+pub fn Survey.interrupted_merge<pages>(self) -> Merge {
+  if @log is not none {
+    :promoted
+  } else if @first.entry is not none {
+    :completed
+  } else {
+    :gathered
+  }
+}
 
 // Reads the tag of a page that's programmed.
 pub fn read_tag<blocks, pages, logs>(chip: Chip<blocks + logs + 1, pages>, address: Address) -> Tag

@@ -1,7 +1,7 @@
 #!/bin/sh
-# Measures all the RAM that a card takes: its map, and the stack of its deepest call, which has a
-# merge's scratch space. A C library's header gives both, from the built code. The limits are those
-# in README.md. `test/memory.sh BLOCKS PAGES LOGS` measures just that size.
+# Measures all the RAM that a card takes: its map, and the stack of its deepest call, which has the
+# scratch space of a merge or a mount. A C library's header gives both, from the built code. The
+# limits are those in README.md. `test/memory.sh BLOCKS PAGES LOGS` measures just that size.
 set -eu
 
 cd "$(dirname "$0")/.."
@@ -18,8 +18,8 @@ export fn Card.format() -> Card fails WrongChip {
   Card { mapping: Mapping<$blocks, $pages, $logs>.format() }
 }
 
-export fn Card.mount() -> Card fails WrongChip | WrongCard {
-  Card { mapping: Mapping<$blocks, $pages, $logs>.mount() }
+export fn Card.mount(edit repair: Report) -> Card fails WrongChip | WrongCard {
+  Card { mapping: Mapping<$blocks, $pages, $logs>.mount(edit repair) }
 }
 
 export fn Card.write(edit self, sector: Int, contents: [u8]) -> Report fails Refusal {
@@ -37,12 +37,23 @@ END
   map=$((8 * ${words:?}))
   stack=$(sed -n 's/^#define card_stet_own_stack //p' $header)
 
+  # The header lists each call's frames, and adds the same few bytes to the deepest for the total.
+  frames() {
+    sed -n -E "s/^.. Card.($1) .* frames take about ([0-9]+) bytes.*/\2/p" $header | sort -n | tail -1
+  }
+  deepest=$(frames '[a-z]+') others=$(frames 'format|read|write') mount=$(frames mount)
+  use_stack=$((stack - ${deepest:?} + ${others:?}))
+  mount_stack=$((stack - deepest + ${mount:?}))
+
   map_limit=$((4 * blocks + blocks / 8 + logs * (4 * pages + 4) + 32))
   case $pages in 8 | 16) map_limit=$((map_limit + 8 * pages)) ;; esac
-  stack_limit=$((6 * pages + blocks / 8 + 1280))
-  echo "Mapping<$blocks, $pages, $logs>: map $map of $map_limit, stack $stack of $stack_limit"
+  use_limit=$((6 * pages + blocks / 8 + 1280))
+  mount_limit=$((10 * pages + (blocks + 2 * logs) / 8 + 1280))
+  echo "Mapping<$blocks, $pages, $logs>: map $map of $map_limit, stack $use_stack of $use_limit," \
+    "mounting $mount_stack of $mount_limit"
   [ "$map" -le "$map_limit" ]
-  [ "$stack" -le "$stack_limit" ]
+  [ "$use_stack" -le "$use_limit" ]
+  [ "$mount_stack" -le "$mount_limit" ]
 }
 
 if [ $# -gt 0 ]; then
@@ -51,7 +62,7 @@ if [ $# -gt 0 ]; then
 fi
 
 measure 1024 64 8
-[ $((map + stack)) -le 8192 ]
+[ $((map + stack)) -lt 8192 ]
 
 measure 16 4 2
 measure 256 255 4

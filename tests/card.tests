@@ -29,11 +29,44 @@ pub fn full_card() -> Card<4, 4, 2> {
   card
 }
 
-// Drops the map between calls, and mounts the card again, which mustn't change the chip.
-pub fn Card.restart<blocks, pages, logs>(edit self) {
+// Restores the power and mounts the card, and expects the report to match the chip's work.
+pub fn Card.mount<blocks, pages, logs>(edit self) -> Report {
+  @chip.restore_power()
   before = @chip.work
-  @mapping = with Flash = edit @chip { Mapping<blocks, pages, logs>.mount() }
-  expect @chip.work == before
+  var repair = Report { copies: -1 }
+  @mapping = with Flash = edit @chip { Mapping<blocks, pages, logs>.mount(edit repair) }
+  expect repair.copies <= pages and repair.erasures <= 2
+  expect @chip.work == Work {
+    programs: before.programs,
+    copies: before.copies + repair.copies,
+    erasures: before.erasures + repair.erasures,
+  }
+
+  repair
+}
+
+// Mounts a card that stopped between calls, which mustn't change the chip.
+pub fn Card.restart<blocks, pages, logs>(edit self) { expect @mount() == Report {} }
+
+// Starts a mount, and cuts the power after some changes. Returns true if it made them all.
+pub fn Card.cut_mount<blocks, pages, logs>(edit self, changes: Size) -> Bool {
+  var repair = Report {}
+  @chip.cut_power_after(changes)
+  with Flash = edit @chip { _ = Mapping<blocks, pages, logs>.mount(edit repair) }
+  changes >= repair.copies + repair.erasures
+}
+
+// Starts a write, and cuts the power after some changes. Returns true if it made them all. The
+// sector should then have its new contents exactly if the write's own page was programmed.
+pub fn Card.cut_write<blocks, pages, logs>(edit self, sector: Int, changes: Size) -> Bool {
+  number = u32(@history.size)
+  @history.push(sector)
+
+  before = @chip.work
+  @chip.cut_power_after(changes)
+  report = with Flash = edit @chip { @mapping.write(sector, number.le_bytes()) }
+  if @chip.work.programs > before.programs { @latest[sector] = number }
+  changes > report.copies + report.erasures
 }
 
 // Writes a sector, and expects the report to match the work that the chip really did.

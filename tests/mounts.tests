@@ -76,7 +76,7 @@ test "a sector of erased bytes hides its earlier contents after a mount" {
 }
 
 test "a mount with other sizes is refused, and changes nothing" {
-  var card = Card<4, 4, 2>.new()
+  var card = Card<4, 4, 2>.new(), repair = Report {}
   card.chip = chip_of(9)
   with Flash = edit card.chip { card.mapping = Mapping<4, 4, 2>.format() }
   card.fill()
@@ -86,11 +86,15 @@ test "a mount with other sizes is refused, and changes nothing" {
 
   before = card.chip.work
   with Flash = edit card.chip {
-    expect Mapping<7, 4, 2>.mount() fails WrongChip { blocks_needed: 10, pages_needed: 4 }
-    expect Mapping<4, 8, 2>.mount() fails WrongChip { blocks_needed: 7, pages_needed: 8 }
-    expect Mapping<3, 4, 3>.mount() fails WrongCard {}
-    expect Mapping<5, 4, 2>.mount() fails WrongCard {}
-    expect Mapping<4, 4, 1>.mount() fails WrongCard {}
+    expect Mapping<7, 4, 2>.mount(edit repair) fails WrongChip {
+      blocks_needed: 10,
+      pages_needed: 4,
+    }
+
+    expect Mapping<4, 8, 2>.mount(edit repair) fails WrongChip { blocks_needed: 7, pages_needed: 8 }
+    expect Mapping<3, 4, 3>.mount(edit repair) fails WrongCard {}
+    expect Mapping<5, 4, 2>.mount(edit repair) fails WrongCard {}
+    expect Mapping<4, 4, 1>.mount(edit repair) fails WrongCard {}
   }
 
   expect card.chip.work == before
@@ -99,12 +103,12 @@ test "a mount with other sizes is refused, and changes nothing" {
 }
 
 test "one page that something else wrote is enough for a refusal, wherever it is" {
-  var chip = chip_of(7)
+  var chip = chip_of(7), repair = Report {}
   byte: u8 = each(0, 0xff, 1)
   address = Address { block: each(0..7), page: each(0..4) }
   with Flash = edit chip {
     Flash.program(address, [byte; sector_size], [byte; 16])
-    expect Mapping<4, 4, 2>.mount() fails WrongCard {}
+    expect Mapping<4, 4, 2>.mount(edit repair) fails WrongCard {}
   }
 
   expect chip.work.copies == 0 and chip.work.erasures == 0

@@ -1,0 +1,95 @@
+// Mounting after the power was cut. The chip stops any of these tests if a page is programmed
+// twice, or out of order.
+
+import ../flash { Address, Flash }
+import ../hybridflash { Mapping, Report, WrongCard }
+import ./card { Card, full_card }
+
+const promoted = Report { merge: :promoted, copies: 0, erasures: 1 }
+
+// Writing sector 3 now takes 16 copies, 5 erasures and its own program.
+fn card_due_for_gathering() -> Card<4, 4, 2> {
+  var card = full_card()
+  card.absorb([1, 5, 9, 13, 2, 6, 10, 14])
+  card
+}
+
+test "a cut while gathering, and another while mounting" {
+  var card = card_due_for_gathering()
+  changes = each(0..=22)
+  earlier = card.latest[3]
+  expect card.cut_write(3, changes) == (changes == 22)
+  expect (card.latest[3] == earlier) == (changes <= 21)
+
+  // A mount has at most 3 copies and an erasure left to make.
+  if each(none, 0, 1, 2, 3, 4) is some(mount_changes) { _ = card.cut_mount(mount_changes) }
+
+  _ = card.mount()
+  expect card.reads_back()
+  card.restart()
+  for step in 0..32 {
+    _ = card.write(step % 16)
+    expect card.reads_back()
+  }
+}
+
+test "a mount finishes only the block that was being gathered" {
+  var card = card_due_for_gathering()
+  _ = card.cut_write(3, 6)
+  expect card.mount() == Report { merge: :gathered, copies: 3, erasures: 1 }
+  expect card.write(3) == Report { merge: :gathered, copies: 8, erasures: 3 }
+}
+
+test "mounts that are each cut after one change finish the move between them" {
+  var card = card_due_for_gathering()
+  _ = card.cut_write(3, 1)
+  for _ in 0..3 { expect not card.cut_mount(1) }
+  expect card.cut_mount(1)
+  card.restart()
+  expect card.reads_back()
+}
+
+test "a cut while completing a block with a hole" {
+  var card = Card<4, 4, 2>.new()
+  card.absorb([0, 1, 3, 4, 5, 6, 7, 8, 9, 10, 11, 0, 4])
+  changes = each(0..=3)
+  earlier = card.latest[8]
+  expect not card.cut_write(8, changes) and card.latest[8] == earlier
+
+  finished = Report { merge: :completed, copies: 2 - changes, erasures: 1 }
+  expect card.mount() == if changes is 1 | 2 { finished } else { Report {} }
+  expect card.reads_back()
+
+  _ = card.write(2)
+  card.restart()
+  expect card.reads_back()
+}
+
+test "a cut before a promotion's erasure" {
+  var card = full_card()
+  card.absorb([0, 1, 2])
+  expect not card.cut_write(3, 1)
+  expect card.mount() == promoted and card.reads_back()
+  card.restart()
+  expect card.reads_back()
+
+  card.absorb([4, 5, 6])
+  expect card.write(7) == promoted
+}
+
+test "a mount that's refused leaves an unfinished merge alone" {
+  var card = Card<4, 4, 2>.new(), repair = Report {}
+  card.absorb([0, 1, 2, 3, 0, 1, 2])
+  _ = card.cut_write(3, 1)
+  card.chip.restore_power()
+  with Flash = edit card.chip {
+    Flash.program(Address { block: 6, page: 3 }, "hand", [0; 16])
+  }
+
+  before = card.chip.work
+  with Flash = edit card.chip {
+    expect Mapping<4, 4, 2>.mount(edit repair) fails WrongCard {}
+  }
+
+  expect card.chip.work == before and repair == Report {}
+}
