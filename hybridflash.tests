@@ -2,6 +2,7 @@
 // it could share a mistake in that design. The audit only asks the mapping which blocks are logs,
 // and learns the rest from what's on the chip.
 
+import random
 import ./flash { Address }
 import ./tests/card { Card, erased }
 import ./tests/traffic { mixed_traffic }
@@ -116,4 +117,38 @@ test "mixed traffic passes the audit" (seed: Int) {
   var few_logs = Card<9, 4, 2>.new(), many_logs = Card<6, 5, 5>.new()
   audit(edit few_logs, mixed_traffic(seed, 9, 4, 200))
   audit(edit many_logs, mixed_traffic(seed, 6, 5, 200))
+}
+
+// Each step writes a sector. One of them is cut, after each number of its changes in turn.
+fn audit_every_cut<blocks, pages, logs>(setup: [Int], steps: [Int], cut_step: Size) {
+  for changes in 1..=pages * pages + pages + 2 {
+    var card = Card<blocks, pages, logs>.new()
+    for sector in setup + steps[..cut_step] { _ = card.write(sector) }
+
+    was_whole = card.cut_write(steps[cut_step], changes)
+    _ = card.mount()
+    expect card.reads_back()
+    audit(edit card, steps[cut_step + 1..])
+    card.restart()
+    expect card.reads_back()
+    if was_whole { return }
+  }
+}
+
+test "every cut in every 5 writes to a card that's full, or has gaps" {
+  set_time_limit(120s)
+  setup: List<Int> = each([0, 1, 2, 3, 4, 5], [1, 3, 5])
+  for code in 0..6.pow(5) {
+    steps = List.filled_by(5, step => code / 6.pow(step) % 6)
+    for cut_step in 0..5 { audit_every_cut<2, 3, 2>(setup, steps, cut_step) }
+  }
+}
+
+test "mixed traffic passes the audit between cuts" (seed: Int) {
+  var card = Card<6, 4, 3>.new(), rng = random.new(seed)
+  for batch in mixed_traffic(seed, 6, 4, 300).chunks(3) {
+    _ = card.cut_write(batch[0], 1 + rng.below(6))
+    _ = card.mount()
+    audit(edit card, batch[1..])
+  }
 }

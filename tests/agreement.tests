@@ -2,6 +2,7 @@
 // stops any of these tests if a page is programmed twice. The plain version never stops, so a card
 // that's mounted again has to carry on as if it hadn't either.
 
+import random
 import ../hybridflash { Merge }
 import ./card { Card }
 import ./plain { Plain }
@@ -46,4 +47,43 @@ test "blocks of the most pages agree with the plain version" {
 test "a card of the most blocks works at its far end" {
   far_end = mixed_traffic(1, 5, 2, 300).map(sector => 2 * 65_533 - 1 - sector)
   expect compare<65_533, 2, 2>(far_end, 1000).has(:gathered)
+}
+
+// Cuts half of the writes, and some of the mounts after them. Returns the kinds of merge that
+// mounts finished.
+fn compare_with_cuts<blocks, pages, logs>(seed: Int, count: Size) -> Set<Merge> {
+  var card = Card<blocks, pages, logs>.new(), plain = Plain(pages, logs), merges = Set<Merge>()
+  var rng = random.new(seed)
+  for sector in mixed_traffic(seed, blocks, pages, count) {
+    if rng.below(2) == 0 {
+      expect card.write(sector) == plain.write(sector)
+      continue
+    }
+
+    changes = rng.below(1 + rng.below(3 * pages))
+    _ = card.cut_write(sector, changes)
+    var repair = plain.cut_write(sector, changes)
+    while rng.below(2) == 0 {
+      copies = rng.below(repair.copies + 1)
+      _ = card.cut_mount(copies)
+      repair.copies -= copies
+    }
+
+    expect card.mount() == repair and card.reads_back()
+    if repair.merge is some(merge) { merges.add(merge) }
+  }
+
+  merges
+}
+
+test "small cards agree with the plain version, however often the power is cut" (seed: Int) {
+  _ = compare_with_cuts<1, 2, 1>(seed, 60)
+  _ = compare_with_cuts<3, 3, 1>(seed, 200)
+  _ = compare_with_cuts<2, 4, 5>(seed, 200)
+  _ = compare_with_cuts<9, 4, 3>(seed, 400)
+}
+
+test "mounts of larger cards finish every kind of merge" {
+  expect compare_with_cuts<12, 6, 4>(each(0..4), 8000).size == Merge.all.size
+  _ = compare_with_cuts<3, 255, 2>(1, 500)
 }

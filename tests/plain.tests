@@ -21,7 +21,7 @@ pub fn Plain.write(edit self, sector: Int) -> Report {
 
   var report = Report {}
   chosen = own_log else @other_log(sector) else {
-    cheapest = @logs.find_min_by(log => @report_for(log).copies) else panic("there's a log")
+    cheapest = @cheapest_log()
     report = @merge(cheapest)
     cheapest
   }
@@ -30,6 +30,50 @@ pub fn Plain.write(edit self, sector: Int) -> Report {
   @logs[chosen].push(Page { sector })
   @written.add(sector)
   if @report_for(@logs[chosen]).merge == :promoted { @merge(chosen) } else { report }
+}
+
+// A write that's cut after some changes, and the mount after it. Returns the mount's report.
+pub fn Plain.cut_write(edit self, sector: Int, changes: Int) -> Report {
+  if changes == 0 { return Report {} }
+
+  var uncut = copy self
+  report = uncut.write(sector)
+  is_whole = changes > report.copies + report.erasures
+
+  // A write programs its page before a promotion, and after any other merge.
+  if is_whole or report.merge == :promoted {
+    self = uncut
+    return if is_whole { Report {} } else { report }
+  }
+
+  if changes == report.copies + report.erasures or report.merge == :completed {
+    _ = @merge(@cheapest_log())
+    return left_of(report, changes)
+  }
+
+  // Each block is copied, and then its old home is erased. One that's been started is finished.
+  var left = changes
+  pages = @pages
+  for block in @blocks_in(@logs[@cheapest_log()]) {
+    copies = @sectors_of(block).count(other => @written.has(other))
+    @supersede(other => other / pages == block)
+    if left <= copies + 1 {
+      return left_of(Report { merge: :gathered, copies, erasures: 1 }, left)
+    }
+
+    left -= copies + 1
+  }
+
+  panic("the cut came before the log was erased")
+}
+
+// What's left of some work after its first changes.
+fn left_of(work: Report, changes: Int) -> Report {
+  if changes > work.copies { Report {} } else { Report { ..work, copies: work.copies - changes } }
+}
+
+fn Plain.cheapest_log(self) -> Size {
+  @logs.find_min_by(log => @report_for(log).copies) else panic("there's a log")
 }
 
 fn Plain.other_log(self, sector: Int) -> Size? {
