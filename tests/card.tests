@@ -96,6 +96,15 @@ pub fn Card.fill<blocks, pages, logs>(edit self) {
   for sector in 0..blocks * pages { expect @write(sector) == Report {} }
 }
 
+// Takes whatever each sector now holds to be its latest write.
+pub fn Card.accept_contents<blocks, pages, logs>(edit self) {
+  var buffer = [u8(0); sector_size]
+  for sector in 0..blocks * pages {
+    with Flash = edit @chip { @mapping.read(sector, edit buffer) }
+    @latest[sector] = buffer.load_le32(0)
+  }
+}
+
 pub fn Card.reads_back<blocks, pages, logs>(edit self) -> Bool {
   var buffer = [u8(0); sector_size]
   for sector, latest in @latest {

@@ -1,9 +1,11 @@
 // Mounting after the power was cut. The chip stops any of these tests if a page is programmed
 // twice, or out of order.
 
+import random
 import ../flash { Address, Flash }
 import ../hybridflash { Mapping, Report, WrongCard }
-import ./card { Card, full_card }
+import ./card { Card, erased, full_card }
+import ./traffic { mixed_traffic }
 
 const promoted = Report { merge: :promoted, copies: 0, erasures: 1 }
 
@@ -92,4 +94,52 @@ test "a mount that's refused leaves an unfinished merge alone" {
   }
 
   expect card.chip.work == before and repair == Report {}
+}
+
+// Uses a card, cuts its last write, and then cuts a format after some erasures.
+fn half_formatted(seed: Int, erasures: Size) -> Card<4, 4, 3> {
+  var card = Card<4, 4, 3>.new(), rng = random.new(seed)
+  for sector in mixed_traffic(seed, 4, 4, rng.below(80)) { _ = card.write(sector) }
+  _ = card.cut_write(rng.below(16), rng.below(5))
+
+  card.chip.cut_power_after(erasures)
+  with Flash = edit card.chip { _ = Mapping<4, 4, 3>.format() }
+  card.chip.restore_power()
+  card
+}
+
+// Returns false if the mount is refused. A card that's given has to work like any other, so one
+// copy of it is stopped after every write, and has to agree with another that never is.
+fn mounts_after_cut_format(seed: Int, erasures: Size) -> Bool {
+  var card = half_formatted(seed, erasures), stopped = half_formatted(seed, erasures)
+  before = card.chip.work
+  _ = card.mount() catch WrongCard(_) {
+    expect card.chip.work == before
+    with Flash = edit card.chip { _ = Mapping<4, 4, 3>.format() }
+    card.restart()
+    card.accept_contents()
+    expect card.latest.all(number => number == erased)
+    return false
+  }
+
+  card.accept_contents()
+  _ = stopped.mount()
+  stopped.accept_contents()
+  for sector in mixed_traffic(~seed, 4, 4, 40) {
+    expect card.write(sector) == stopped.write(sector)
+    stopped.restart()
+    expect card.reads_back() and stopped.reads_back()
+  }
+
+  true
+}
+
+test "a cut during formatting leaves a card that works, or one that's refused" {
+  var refused = 0
+  for seed in 0..2000 {
+    expect mounts_after_cut_format(seed, 0) and mounts_after_cut_format(seed, 8)
+    for erasures in 1..8 { refused += Int(not mounts_after_cut_format(seed, erasures)) }
+  }
+
+  expect 0 < refused < 2000 * 7
 }
