@@ -9,7 +9,14 @@ import ./flash { Address, Flash, Spare, erased_byte }
 // What a page was programmed with, or none if it's erased.
 pub type Contents = List<u8>?
 
-spec fn erased_pages<pages>() -> [Contents; pages] {
+// Stands for whatever a page held before the card was mounted. The model can't know that.
+pub const unseen: List<u8> = []
+
+pub spec fn count_written(sectors: [Contents]) -> Int {
+  sectors.count(contents => contents is not none)
+}
+
+pub spec fn erased_pages<pages>() -> [Contents; pages] {
   opaque
 
   claim every page in 0..pages { result[page] is none }
@@ -23,6 +30,17 @@ spec fn erased_blocks<pages>(count: Size) -> List<[Contents; pages]> {
   claim result.size == count and every block in 0..count { result[block] == erased_pages<pages>() }
 
   range_list(0, count).map(_ => erased_pages<pages>())
+}
+
+spec fn unseen_blocks<pages>(count: Size) -> List<[Contents; pages]> {
+  opaque
+
+  claim result.size == count
+  claim every block in 0..count {
+    every page in 0..pages { result[block][page] == unseen }
+  }
+
+  range_list(0, count).map(_ => [unseen; pages])
 }
 
 pub fn all_erased<blocks, pages>() -> ProofOnly<[[Contents; pages]; blocks]> {
@@ -97,20 +115,30 @@ pub fn Chip.format<blocks, pages>() -> Chip<blocks, pages> {
   Chip { contents: all_erased<blocks, pages>(), is_truthful: proof_only(true) }
 }
 
-// A chip that may hold anything.
+// A chip that may hold anything, so no page can be programmed until it's been found to be erased.
 pub fn Chip.unread<blocks, pages>() -> Chip<blocks, pages> {
-  Chip { contents: all_erased<blocks, pages>(), is_truthful: proof_only(true) }
+  claim result.is_truthful
+  claim every block in 0..blocks {
+    every page in 0..pages { result.at(block, page) == unseen }
+  }
+
+  Chip { contents: proof_only(unseen_blocks<pages>(blocks)), is_truthful: proof_only(true) }
 }
 
 // Asks whether a page is programmed, and takes the chip's word for it.
 pub fn Chip.discover<blocks, pages>(edit self, address: Address) -> Bool {
   proved require address.block < blocks and address.page < pages
+  claim Flash.is_programmed.calls.size == 1
+  claim any Flash.is_programmed(asked) returned answer { asked == address and answer == result }
+  claim @at(address.block, address.page) == if result { unseen } else { none }
+  claim @has_only_changed(address.block, address.page, address.page + 1, old self)
+  claim @is_truthful == old @is_truthful
 
   answer = Flash.is_programmed(address)
   @contents = proof_only(
     @contents.with_item_at(
       address.block,
-      @contents[address.block].with_item_at(address.page, if answer { [] } else { none }),
+      @contents[address.block].with_item_at(address.page, if answer { unseen } else { none }),
     )
   )
   answer
@@ -118,6 +146,7 @@ pub fn Chip.discover<blocks, pages>(edit self, address: Address) -> Bool {
 
 pub fn Chip.read_spare<blocks, pages>(self, address: Address) -> Spare {
   proved require address.block < blocks and address.page < pages
+  claim Flash.read_spare.calls.size == 1 and Flash.read_spare(address) called
 
   Flash.read_spare(address)
 }

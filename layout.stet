@@ -7,10 +7,10 @@
 // Some steps are separate functions only to keep their proofs small. Those are inline, so that they
 // cost no stack.
 
-part layout_rules, mounting
+part layout_rules, mounting, mounting_rules
 
 import ./block_set { BlockSet }
-import ./chip { Chip, Contents, all_erased }
+import ./chip { Chip, Contents, all_erased, count_written, erased_pages, unseen }
 import ./flash { Address, Flash, Spare }
 import ./hybridflash { Merge, Report, WrongCard }
 import ./log_block { LogBlock, LogPage }
@@ -68,6 +68,15 @@ fn Layout.blank<blocks, pages, logs>(
 ) -> Layout<blocks, pages, logs> {
   require blocks >= 1, pages >= 2, logs >= 1
   require pages <= 255, blocks + logs + 1 <= 1 << 16
+  claim every block in 0..blocks {
+    result.logical_blocks[block] == LogicalBlock<pages> { home: 0 }
+  }
+
+  claim every log in 0..logs { result.log_blocks[log].is_empty() }
+  claim result.spare == blocks + logs and identical(result.chip, chip)
+  claim every block in 0..blocks {
+    every position in 0..pages { result.latest[block][position] is none }
+  }
 
   Layout {
     logical_blocks: [LogicalBlock<pages> { home: 0 }; blocks],
@@ -81,7 +90,7 @@ fn Layout.blank<blocks, pages, logs>(
 
 pub fn Layout.locate<blocks, pages, logs>(self, sector: Size) -> Address {
   require sector < blocks * pages
-  proved require @is_valid()
+  proved require @is_consistent()
   claim if @chip.is_truthful { @chip.at(result.block, result.page) == @latest_write(sector) }
   claim result.block <= blocks + logs and result.page < pages
 
@@ -98,7 +107,7 @@ pub fn Layout.home_address<blocks, pages, logs>(self, sector: Size) -> Address {
 // Returns the log and the page that have a sector's latest write. No other page is mapped to it.
 pub fn Layout.find_in_logs<blocks, pages, logs>(self, sector: Size) -> (Size, Size)? {
   require sector < blocks * pages
-  proved require @is_valid()
+  proved require @is_consistent()
   claim if result is some((log, page)) {
     log < logs and page < pages and @log_blocks[log].sector_at(page) == sector
   }
@@ -173,7 +182,7 @@ inline fn Layout.new_tag<blocks, pages, logs>(edit self, block: Size, entry: Log
 // Maps a sector to a log's next page. Returns true if it wasn't in any log before.
 inline fn Layout.map_to_log<blocks, pages, logs>(edit self, log: Size, sector: Size) -> Bool {
   require log < logs, sector < blocks * pages
-  proved require not @log_blocks[log].is_full(), @is_valid()
+  proved require not @log_blocks[log].is_full(), @is_consistent()
   claim @has_mapped(log, sector, old self) and result == not (old self).is_in_a_log(sector)
   claim every block in 0..blocks {
     @logged.has(block) == (block == sector / pages or (old @logged).has(block))
@@ -388,13 +397,21 @@ fn Layout.move_block<blocks, pages, logs>(
   spec before = old @logical_blocks[block]
 
   require block < blocks
-  proved require first_missing <= @logical_blocks[block].extent, @is_valid()
+  proved require first_missing <= @logical_blocks[block].extent, @is_consistent()
   proved require @can_be_home(block, new_home, first_missing)
   claim @tables_know_the_logs() and @has_no_sector_twice() and @has_given_up(block, old self)
   claim @logical_blocks
     == (old @logical_blocks).with_item_at(block, LogicalBlock { ..before, home: new_home })
   claim @spare == old @spare and @has_same_writes(old self)
-  claim @keeps_latest()
+  claim if @chip.is_truthful {
+    @keeps_latest_outside(block) and @has_sectors(new_home, block, first_missing, pages)
+  }
+
+  claim every page in 0..first_missing {
+    @chip.at(new_home, page) == (old @chip).at(new_home, page)
+  }
+
+  claim if (old self).has_sectors(new_home, block, 0, first_missing) { @keeps_latest() }
   claim if @chip.is_truthful { result == count_written(@latest[block][first_missing..]) }
   claim @chip.is_erased_from(before.home, 0) and @chip.is_erased_from(new_home, before.extent)
   claim every other in 0..=blocks + logs {
@@ -428,10 +445,6 @@ fn Layout.move_block<blocks, pages, logs>(
   @chip.erase(old_home)
   proof stays_in_a_log(old self, self, block)
   prove if @chip.is_truthful {
-    every page in 0..first_missing { @chip.at(new_home, page) == @latest[block][page] }
-  }
-
-  prove if @chip.is_truthful {
     every page in first_missing..Int(extent) { @chip.at(new_home, page) == @latest[block][page] }
   }
 
@@ -440,7 +453,20 @@ fn Layout.move_block<blocks, pages, logs>(
   }
 
   prove if @chip.is_truthful { @logs_have_latest() }
-  prove if @chip.is_truthful { @homes_have_the_rest() }
+  prove every other in 0..blocks {
+    home = @logical_blocks[other].home
+    other == block
+      or (home == (old @logical_blocks)[other].home and home != old_home and home != new_home)
+  }
+
+  prove every other in 0..blocks {
+    home = @logical_blocks[other].home
+    every page in 0..pages {
+      other == block or @chip.at(home, page) == (old @chip).at(home, page)
+    }
+  }
+
+  prove if @chip.is_truthful { @keeps_latest_outside(block) }
   copies
 }
 

@@ -5,10 +5,16 @@ part of layout
 pub spec fn Layout.is_valid<blocks, pages, logs>(self) -> Bool {
   opaque
 
+  @is_consistent() and @logs_are_erased_ahead() and @chip.is_erased_from(@spare, 0)
+}
+
+// All that's true of it while a mount fills in the logs. They and the spare may then have pages
+// that the tables don't know of yet.
+pub spec fn Layout.is_consistent<blocks, pages, logs>(self) -> Bool {
   @tables_know_the_logs()
     and @has_no_sector_twice()
     and @has_distinct_homes()
-    and @is_erased_ahead()
+    and @homes_are_erased_ahead()
     and @keeps_latest()
     and @counts_are_right()
 }
@@ -60,14 +66,16 @@ spec fn Layout.has_distinct_homes<blocks, pages, logs>(self) -> Bool {
 }
 
 // Each page that the tables take to be free is erased.
-spec fn Layout.is_erased_ahead<blocks, pages, logs>(self) -> Bool {
-  (every block in 0..blocks {
+spec fn Layout.homes_are_erased_ahead<blocks, pages, logs>(self) -> Bool {
+  every block in 0..blocks {
     @chip.is_erased_from(@logical_blocks[block].home, @logical_blocks[block].extent)
-  })
-    and (every log in 0..logs {
-      @chip.is_erased_from(@log_blocks[log].home, @log_blocks[log].size)
-    })
-    and @chip.is_erased_from(@spare, 0)
+  }
+}
+
+spec fn Layout.logs_are_erased_ahead<blocks, pages, logs>(self) -> Bool {
+  every log in 0..logs {
+    @chip.is_erased_from(@log_blocks[log].home, @log_blocks[log].size)
+  }
 }
 
 // Each sector's latest write is in the log page that's mapped to it, or at home if there's none.
@@ -109,10 +117,6 @@ spec fn Layout.counts_are_right<blocks, pages, logs>(self) -> Bool {
       @logical_blocks[block].written == count_written(@latest[block])
     }
   }
-}
-
-spec fn count_written(sectors: [Contents]) -> Int {
-  sectors.count(contents => contents is not none)
 }
 
 // The copies that merging a log takes, going by what's been written and not by the layout's counts.
@@ -281,7 +285,7 @@ spec fn Layout.lists_block<blocks, pages, logs>(
     }
 }
 
-// Whether a block of the chip has a logical block's first sectors, and nothing else that's needed.
+// Whether a block of the chip is erased after its first pages, and has nothing else that's needed.
 spec fn Layout.can_be_home<blocks, pages, logs>(self, block: Size, home: u16, size: Size) -> Bool {
   require block < blocks, size <= pages
 
@@ -291,9 +295,30 @@ spec fn Layout.can_be_home<blocks, pages, logs>(self, block: Size, home: u16, si
     and (every log in 0..logs {
       if @log_blocks[log].home == home { @log_blocks[log].ordered_block() == block }
     })
-    and if @chip.is_truthful {
-      every page in 0..size { @chip.at(home, page) == @latest[block][page] }
+}
+
+// Whether a block of the chip has the latest writes of a logical block's sectors in `first..end`.
+spec fn Layout.has_sectors<blocks, pages, logs>(
+  self,
+  home: u16,
+  block: Size,
+  first: Size,
+  end: Size,
+) -> Bool {
+  require block < blocks, end <= pages
+
+  every page in first..end { @chip.at(home, page) == @latest[block][page] }
+}
+
+// Whether each sector's latest write is where the tables say, apart from those of one block.
+spec fn Layout.keeps_latest_outside<blocks, pages, logs>(self, moved: Int) -> Bool {
+  @logs_have_latest() and every block in 0..blocks {
+    every position in 0..pages {
+      block == moved
+        or @chip.at(@logical_blocks[block].home, position) == @latest[block][position]
+        or @is_in_a_log(block * pages + position)
     }
+  }
 }
 
 // A sector stays in its log unless its block is the one that moves, which is -1 if none does.
@@ -344,6 +369,12 @@ proof fn newest_is_latest<blocks, pages, logs>(
     every page in 0..pages {
       newest(layout.chip, newer[page], layout.logical_blocks[block].home, page)
         == layout.latest[block][page]
+    }
+  }
+
+  claim if layout.chip.is_truthful {
+    every page in 0..pages {
+      if newer[page] is some(at) { layout.chip.at(at.home, at.page) is not none }
     }
   }
 }
@@ -415,7 +446,7 @@ proof fn nothing_past_extent<blocks, pages, logs>(
   block: Size,
   first: Size,
 ) {
-  require block < blocks, layout.is_valid(), first <= layout.logical_blocks[block].extent
+  require block < blocks, layout.is_consistent(), first <= layout.logical_blocks[block].extent
 
   spec extent = Int(layout.logical_blocks[block].extent)
   spec sectors = layout.latest[block]

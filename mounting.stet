@@ -21,6 +21,10 @@ pub fn Layout.mount<blocks, pages, logs>(edit repair: Report) -> Layout<blocks, 
     fails WrongCard {
   require blocks >= 1, pages >= 2, logs >= 1
   require pages <= 255, blocks + logs + 1 <= 1 << 16
+  claim if succeeds { result.is_valid() }
+  claim if succeeds {
+    every log in 0..logs { not result.log_blocks[log].can_be_promoted() }
+  }
 
   var layout = Layout<blocks, pages, logs>.blank(Chip<blocks + logs + 1, pages>.unread())
   var findings = Findings<blocks, pages, logs> {
@@ -28,9 +32,19 @@ pub fn Layout.mount<blocks, pages, logs>(edit repair: Report) -> Layout<blocks, 
     logs_in_use: BlockSet<logs>.new(),
   }
 
-  for home in 0..blocks + logs + 1 { layout.find_role(edit findings, u16(home)) }
+  for home in 0..blocks + logs + 1 {
+    invariant layout.agrees_with(findings, 0, 0) and layout.has_searched(findings, home)
+
+    layout.find_role(edit findings, u16(home))
+  }
+
   layout.fill_other_roles(edit findings)
-  for log in 0..logs { layout.replay_log(log) }
+  for log in 0..logs {
+    invariant layout.is_consistent() and layout.has_replayed(log)
+    invariant layout.spare_has(findings.unfinished)
+
+    layout.replay_log(log)
+  }
 
   // Nothing is changed until the whole card has been accepted.
   repair = if findings.unfinished is some(found) { layout.finish_move(found) } else { Report {} }
@@ -44,31 +58,65 @@ fn Layout.find_role<blocks, pages, logs>(
   home: u16,
 ) fails WrongCard {
   require home <= blocks + logs
+  proved require @agrees_with(findings, 0, 0), @has_searched(findings, home)
+  claim if succeeds {
+    @agrees_with(findings, 0, 0) and @has_searched(findings, home + 1)
+  }
 
   found = survey<blocks, pages, logs>(edit @chip, home) else return
-  findings.taken.add(home)
   @next_stamp = max(@next_stamp, stamp_after(found.newest))
+  prove @agrees_with(findings, 0, 0)
   if not found.is_in_position { return @place_other(edit findings, home, found) }
 
   block = on_card<blocks>(found.first.block)
-  if @logical_blocks[block].extent == 0 { return @place_home(block, home, found) }
+  if @logical_blocks[block].extent == 0 { return @place_home(edit findings, block, home, found) }
 
   // There's no RAM to keep each home's stamp, so the one that was found earlier is read again.
-  rival_home = @logical_blocks[block].home
+  rival_home = @take_back_home(edit findings, block)
   rival = survey<blocks, pages, logs>(edit @chip, rival_home) else fail WrongCard {}
+  prove @agrees_with(findings, 0, 0)
   if found.first.stamp < rival.first.stamp {
-    @place_home(block, home, found)
+    @place_home(edit findings, block, home, found)
     @place_other(edit findings, rival_home, rival)
   } else {
-    @place_home(block, rival_home, rival)
+    @place_home(edit findings, block, rival_home, rival)
     @place_other(edit findings, home, found)
   }
 }
 
-fn Layout.place_home<blocks, pages, logs>(edit self, block: Size, home: u16, found: Survey<pages>) {
-  require block < blocks
+fn Layout.place_home<blocks, pages, logs>(
+  edit self,
+  edit findings: Findings<blocks, pages, logs>,
+  block: Size,
+  home: u16,
+  found: Survey<pages>,
+) {
+  require block < blocks, home <= blocks + logs
+  proved require @agrees_with(findings, 0, 0), not findings.taken.has(home)
+  proved require found.describes(@chip, home)
+  claim @agrees_with(findings, 0, 0) and findings.has_only_taken(home, old findings)
 
+  findings.taken.add(home)
   @logical_blocks[block] = LogicalBlock { home, extent: found.extent, written: found.count }
+  @latest = proof_only(@latest.with_item_at(block, found.contents))
+}
+
+// Undoes `place_home`, and returns the home.
+fn Layout.take_back_home<blocks, pages, logs>(
+  edit self,
+  edit findings: Findings<blocks, pages, logs>,
+  block: Size,
+) -> u16 {
+  require block < blocks
+  proved require @agrees_with(findings, 0, 0), @logical_blocks[block].extent > 0
+  claim result <= blocks + logs and not findings.taken.has(result)
+  claim @agrees_with(findings, 0, 0) and (old findings).has_only_taken(result, findings)
+
+  home = u16(on_card<blocks + logs + 1>(@logical_blocks[block].home))
+  findings.taken.remove(home)
+  @logical_blocks[block] = LogicalBlock { home: 0 }
+  @latest = proof_only(@latest.with_item_at(block, erased_pages<pages>()))
+  home
 }
 
 // Places a block that's in use, and isn't a logical block's home.
@@ -78,6 +126,14 @@ fn Layout.place_other<blocks, pages, logs>(
   home: u16,
   found: Survey<pages>,
 ) fails WrongCard {
+  require home <= blocks + logs
+  proved require @agrees_with(findings, 0, 0), not findings.taken.has(home)
+  proved require found.describes(@chip, home), found.fits(blocks, logs)
+  claim if succeeds {
+    @agrees_with(findings, 0, 0) and findings.has_only_taken(home, old findings)
+  }
+
+  findings.taken.add(home)
   was_being_promoted = found.is_in_position and found.extent == pages
   if found.log is some(log) and not was_being_promoted {
     if findings.logs_in_use.has(log) { fail WrongCard {} }
@@ -95,15 +151,24 @@ fn Layout.fill_other_roles<blocks, pages, logs>(
   edit self,
   edit findings: Findings<blocks, pages, logs>,
 ) fails WrongCard {
+  proved require @agrees_with(findings, 0, 0), @has_searched(findings, blocks + logs + 1)
+  claim if succeeds {
+    @is_consistent() and @has_replayed(0) and @spare_has(findings.unfinished)
+  }
+
   var home: u16 = 0
-  for edit logical in @logical_blocks {
-    if logical.extent == 0 {
+  for block in 0..blocks {
+    invariant @agrees_with(findings, block, 0) and @has_searched(findings, blocks + logs + 1)
+
+    if @logical_blocks[block].extent == 0 {
       home = findings.take_erased(home)
-      logical.home = home
+      @logical_blocks[block].home = home
     }
   }
 
   for log in 0..logs {
+    invariant @agrees_with(findings, blocks, log) and @has_searched(findings, blocks + logs + 1)
+
     if not findings.logs_in_use.has(log) {
       home = findings.take_erased(home)
       @log_blocks[log].reset(home)
@@ -117,6 +182,9 @@ fn Layout.fill_other_roles<blocks, pages, logs>(
 // this never fails.
 fn Findings.take_erased<blocks, pages, logs>(edit self, first: u16) -> u16 fails WrongCard {
   require blocks + logs + 1 <= 1 << 16
+  claim if succeeds {
+    result <= blocks + logs and not (old @taken).has(result) and @has_only_taken(result, old self)
+  }
 
   for home in Int(first)..blocks + logs + 1 {
     if not @taken.has(home) {
@@ -130,18 +198,39 @@ fn Findings.take_erased<blocks, pages, logs>(edit self, first: u16) -> u16 fails
 
 // Fills in the table of a log, whose home has been found.
 fn Layout.replay_log<blocks, pages, logs>(edit self, log: Size) fails WrongCard {
+  spec home = (old @log_blocks)[log].home
+
   require log < logs
+  proved require @is_consistent(), @has_replayed(log)
+  claim if succeeds { @is_consistent() and @has_replayed(log + 1) }
+  claim if succeeds {
+    @spare == old @spare
+      and every page in 0..pages { @chip.at(@spare, page) == (old @chip).at(@spare, page) }
+  }
 
   found = survey<blocks, pages, logs>(edit @chip, @log_blocks[log].home) else return
   if found.log != u16(log) { fail WrongCard {} }
 
-  for _ in 0..found.extent { @replay_page(log) }
+  for page in 0..Int(found.extent) {
+    invariant @is_consistent() and @log_blocks[log].size == page and @log_blocks[log].home == home
+    invariant @spare == old @spare and @chip.has_only_changed(home, 0, pages, old @chip)
+    invariant found.describes(@chip, home)
+    invariant every other in 0..logs {
+      other == log or @log_blocks[other].has_only_lost((old @log_blocks)[other])
+    }
+
+    @replay_page(log)
+  }
+
   if @log_blocks[log].can_be_promoted() { fail WrongCard {} }
 }
 
 // Maps a log's next page to its sector, unless a newer copy of that has been found.
 fn Layout.replay_page<blocks, pages, logs>(edit self, log: Size) fails WrongCard {
   require log < logs
+  proved require @is_consistent(), not @log_blocks[log].is_full()
+  proved require @chip.at(@log_blocks[log].home, @log_blocks[log].size) == unseen
+  claim if succeeds { @is_consistent() and @has_one_more_page(log, old self) }
 
   page = @log_blocks[log].size
   tag = read_tag<blocks, pages, logs>(@chip, Address { block: @log_blocks[log].home, page })
@@ -155,23 +244,62 @@ fn Layout.replay_page<blocks, pages, logs>(edit self, log: Size) fails WrongCard
   rival = @locate(sector)
   has_rival = @chip.is_programmed(rival)
   if has_rival and read_tag<blocks, pages, logs>(@chip, rival).stamp > tag.stamp {
-    @log_blocks[log].supersede(@log_blocks[log].append(sector))
+    @skip_page(log, sector)
   } else {
-    _ = @map_to_log(log, sector)
-    @note_write(sector, [], not has_rival)
+    @keep_page(log, sector, not has_rival)
   }
+}
+
+inline fn Layout.skip_page<blocks, pages, logs>(edit self, log: Size, sector: Size) {
+  require log < logs, sector < blocks * pages
+  proved require @is_consistent(), not @log_blocks[log].is_full()
+  claim @is_consistent() and @has_one_more_page(log, old self)
+
+  page = @log_blocks[log].append(sector)
+  @log_blocks[log].supersede(page)
+  proof stays_in_a_log(old self, self, -1)
+}
+
+inline fn Layout.keep_page<blocks, pages, logs>(
+  edit self,
+  log: Size,
+  sector: Size,
+  is_first: Bool,
+) {
+  require log < logs, sector < blocks * pages
+  proved require @is_consistent(), not @log_blocks[log].is_full()
+  proved require @chip.at(@log_blocks[log].home, @log_blocks[log].size) == unseen
+  proved require if @chip.is_truthful { is_first == (@latest_write(sector) is none) }
+  claim @is_consistent() and @has_one_more_page(log, old self)
+
+  _ = @map_to_log(log, sector)
+  @note_write(sector, unseen, is_first)
+  proof joins_a_log(old self, self, log, sector)
+  prove if @chip.is_truthful { @logs_have_latest() }
+  prove if @chip.is_truthful { @homes_have_the_rest() }
 }
 
 // Carries on moving a block to the new home that's standing in as the spare. If that was a log, the
 // log is empty already. A cut leaves the same move for the next mount, with fewer copies to make.
 fn Layout.finish_move<blocks, pages, logs>(edit self, found: Survey<pages>) -> Report {
+  proved require @is_consistent(), @has_replayed(logs), @spare_has(found)
+  claim @is_valid() and @has_replayed(logs)
+
   block = on_card<blocks>(found.first.block)
   old_home = @logical_blocks[block].home
 
   // An ordered log may have sectors that are past the end of those at home.
   @logical_blocks[block].extent = max(@logical_blocks[block].extent, found.extent)
+  proof stays_in_a_log(old self, self, -1)
   copies = @move_block(block, @spare, found.extent)
+  spec moved = self
   @logical_blocks[block].written = found.count + copies
   @spare = old_home
+  @latest = proof_only(@latest.with_item_at(block, finished(found, @latest[block])))
+  proof stays_in_a_log(moved, self, -1)
+  prove @counts_are_right()
+  prove if @chip.is_truthful { @logs_have_latest() }
+  prove if @chip.is_truthful { @has_sectors(@logical_blocks[block].home, block, 0, pages) }
+  prove if @chip.is_truthful { @homes_have_the_rest() }
   Report { merge: found.interrupted_merge(), copies, erasures: 1 }
 }

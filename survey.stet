@@ -1,22 +1,40 @@
 // What one block of the chip holds, going by the tags of its pages.
 
-import ./chip { Chip }
-import ./flash { Address }
+import ./chip { Chip, Contents, count_written, erased_pages, unseen }
+import ./flash { Address, Flash }
 import ./hybridflash { Merge, WrongCard }
 import ./tag { Stamp, Tag }
 
-pub data Survey<pages> {
-  first: Tag,  // That of its first programmed page.
-  newest: Stamp,
-  extent: u8,  // One more than its highest programmed page.
-  count: u8,   // How many of its pages are programmed.
+pub type Survey<pages> {
+  pub readonly first: Tag,  // That of its first programmed page.
+  pub readonly newest: Stamp,
+  pub readonly extent: u8,  // One more than its highest programmed page.
+  pub readonly count: u8,   // How many of its pages are programmed.
 
   // Whether its pages are all of one logical block, each in its own position.
-  is_in_position: Bool,
+  pub readonly is_in_position: Bool,
 
   // The log that its pages were all written to, if they were, and if none was skipped.
-  log: u16?,
+  pub readonly log: u16?,
+
+  pub readonly contents: ProofOnly<[Contents; pages]>,
 } where 1 <= count <= extent <= pages
+  claim @count == count_written(@contents)
+  claim every page in Int(@extent)..pages { @contents[page] is none }
+  claim if @log is not none {
+    every page in 0..Int(@extent) { @contents[page] == unseen }
+  }
+  claim if @log is not none { @count == @extent }
+
+// For claims: whether a block of the chip has the pages that were found, and no others.
+pub spec fn Survey.describes<pages, size>(self, chip: Chip<size, pages>, home: Int) -> Bool {
+  every page in 0..pages { chip.at(home, page) == @contents[page] }
+}
+
+// For claims: whether it names only a block and a log that a card has.
+pub spec fn Survey.fits<pages>(self, blocks: Int, logs: Int) -> Bool {
+  @first.block < blocks and if @log is some(log) { log < logs }
+}
 
 // For a new home that wasn't finished, the kind of merge that was making it.
 pub fn Survey.interrupted_merge<pages>(self) -> Merge {
@@ -33,6 +51,7 @@ pub fn Survey.interrupted_merge<pages>(self) -> Merge {
 pub fn read_tag<blocks, pages, logs>(chip: Chip<blocks + logs + 1, pages>, address: Address) -> Tag
     fails WrongCard {
   require blocks + logs + 1 <= 1 << 16
+  proved require address.block <= blocks + logs and address.page < pages
   claim if succeeds { result.block < blocks }
   claim if succeeds and result.entry is some(entry) { entry.log < logs and entry.position < pages }
 
@@ -45,9 +64,20 @@ pub fn survey<blocks, pages, logs>(
   home: u16,
 ) -> Survey<pages>? fails WrongCard {
   require pages <= 255, blocks + logs + 1 <= 1 << 16
+  proved require home <= blocks + logs
+  claim chip.has_only_changed(home, 0, pages, old chip) and chip.is_truthful == old chip.is_truthful
+  claim if succeeds and result is none { chip.is_erased_from(home, 0) }
+  claim if succeeds and result is some(found) {
+    found.describes(chip, home) and found.fits(blocks, logs)
+  }
 
   var found: Survey<pages>? = none
   for page in 0..pages {
+    invariant chip.has_only_changed(home, 0, page, old chip)
+    invariant chip.is_truthful == old chip.is_truthful
+    invariant if found is some(so_far) { so_far.extent <= page and so_far.fits(blocks, logs) }
+    invariant every done in 0..page { chip.at(home, done) == contents_of(found)[done] }
+
     address = Address { block: home, page }
     if chip.discover(address) {
       found = with_page(found, u8(page), read_tag<blocks, pages, logs>(chip, address))
@@ -57,9 +87,16 @@ pub fn survey<blocks, pages, logs>(
   found
 }
 
+spec fn contents_of<pages>(found: Survey<pages>?) -> [Contents; pages] {
+  if found is some(so_far) { so_far.contents } else { erased_pages<pages>() }
+}
+
 // Adds a programmed page to what was found in the pages before it.
 fn with_page<pages>(found: Survey<pages>?, page: u8, tag: Tag) -> Survey<pages> {
   require page < pages <= 255, (found?.extent else 0) <= page
+  claim result.extent == page + 1 and result.first == (found?.first else tag)
+  claim result.log is none or result.log == tag.entry?.log
+  claim result.contents == contents_of(found).with_item_at(page, unseen)
 
   first = found?.first else tag
   count = found?.count else 0
@@ -73,5 +110,6 @@ fn with_page<pages>(found: Survey<pages>?, page: u8, tag: Tag) -> Survey<pages> 
       and tag.block == first.block
       and (tag.entry?.position else page) == page,
     log: if count == page and (found is none or found?.log == log) { log } else { none },
+    contents: proof_only(contents_of(found).with_item_at(page, unseen)),
   }
 }

@@ -1,0 +1,147 @@
+// What's true of a layout while it's being mounted. Nothing here runs.
+
+part of layout
+
+// Whether the blocks that have been given a role are all different, and hold what the tables say.
+// The first `filled` logical blocks and `filled_logs` logs have a home even if they're blank.
+spec fn Layout.agrees_with<blocks, pages, logs>(
+  self,
+  findings: Findings<blocks, pages, logs>,
+  filled: Int,
+  filled_logs: Int,
+) -> Bool {
+  opaque
+
+  (every block in 0..blocks {
+    logical = @logical_blocks[block]
+    logical.written == count_written(@latest[block])
+      and every page in Int(logical.extent)..pages { @latest[block][page] is none }
+  })
+    and (every block in 0..blocks {
+      home = @logical_blocks[block].home
+      if @has_home(block, filled) {
+        findings.has_taken(home)
+          and (findings.unfinished is none or home != @spare)
+          and (every other in 0..blocks {
+            other == block or not @has_home(other, filled) or @logical_blocks[other].home != home
+          })
+          and (every log in 0..logs {
+            not findings.has_log(log, filled_logs) or @log_blocks[log].home != home
+          })
+          and every page in 0..pages { @chip.at(home, page) == @latest[block][page] }
+      }
+    })
+    and (every log in 0..logs { @log_blocks[log].is_empty() })
+    and (every log in 0..logs {
+      home = @log_blocks[log].home
+      if findings.has_log(log, filled_logs) {
+        findings.has_taken(home)
+          and (findings.unfinished is none or home != @spare)
+          and every other in 0..logs {
+            other == log
+              or not findings.has_log(other, filled_logs)
+              or @log_blocks[other].home != home
+          }
+      }
+    })
+    and if findings.unfinished is some(found) {
+      findings.has_taken(@spare) and found.describes(@chip, @spare) and found.fits(blocks, logs)
+    }
+}
+
+spec fn Layout.has_home<blocks, pages, logs>(self, block: Size, filled: Int) -> Bool {
+  require block < blocks
+
+  block < filled or @logical_blocks[block].extent > 0
+}
+
+spec fn Findings.has_log<blocks, pages, logs>(self, log: Size, filled: Int) -> Bool {
+  require log < logs
+
+  log < filled or @logs_in_use.has(log)
+}
+
+spec fn Findings.has_taken<blocks, pages, logs>(self, home: u16) -> Bool {
+  home <= blocks + logs and @taken.has(home)
+}
+
+// Whether one more block of the chip has a role than before, and no other has changed.
+spec fn Findings.has_only_taken<blocks, pages, logs>(
+  self,
+  home: Int,
+  before: Findings<blocks, pages, logs>,
+) -> Bool {
+  every block in 0..blocks + logs + 1 {
+    @taken.has(block) == (block == home or before.taken.has(block))
+  }
+}
+
+// Whether each block of the chip before `end` has a role or is erased, and no later one has a role.
+spec fn Layout.has_searched<blocks, pages, logs>(
+  self,
+  findings: Findings<blocks, pages, logs>,
+  end: Int,
+) -> Bool {
+  every block in 0..blocks + logs + 1 {
+    if block < end {
+      findings.taken.has(block) or @chip.is_erased_from(block, 0)
+    } else {
+      not findings.taken.has(block)
+    }
+  }
+}
+
+// Whether the spare has the pages of an unfinished move, or is erased if there's none.
+spec fn Layout.spare_has<blocks, pages, logs>(self, unfinished: Survey<pages>?) -> Bool {
+  if unfinished is some(found) {
+    found.describes(@chip, @spare) and found.fits(blocks, logs)
+  } else {
+    @chip.is_erased_from(@spare, 0)
+  }
+}
+
+// Whether the logs before `end` have their tables, and the rest are still empty.
+spec fn Layout.has_replayed<blocks, pages, logs>(self, end: Int) -> Bool {
+  every log in 0..logs {
+    log_block = @log_blocks[log]
+    if log < end {
+      @chip.is_erased_from(log_block.home, log_block.size) and not log_block.can_be_promoted()
+    } else {
+      log_block.is_empty()
+    }
+  }
+}
+
+// Whether one log has one more page than before, and the others have at most lost a sector to it.
+spec fn Layout.has_one_more_page<blocks, pages, logs>(
+  self,
+  log: Size,
+  before: Layout<blocks, pages, logs>,
+) -> Bool {
+  require log < logs
+
+  @spare == before.spare
+    and @chip.has_only_changed(0, 0, 0, before.chip)
+    and @log_blocks[log].home == before.log_blocks[log].home
+    and @log_blocks[log].size == before.log_blocks[log].size + 1
+    and every other in 0..logs {
+      other == log or @log_blocks[other].has_only_lost(before.log_blocks[other])
+    }
+}
+
+// What a block's sectors hold once its new home has been finished: the pages that were found there,
+// and after those, the latest writes from elsewhere.
+spec fn finished<pages>(found: Survey<pages>, latest: [Contents; pages]) -> [Contents; pages] {
+  opaque
+
+  claim every page in 0..pages {
+    result[page] == if page < found.extent { found.contents[page] } else { latest[page] }
+  }
+
+  claim count_written(result) == found.count + count_written(latest[found.extent..])
+
+  prove count_written(found.contents[found.extent..]) == 0
+  prove count_written(found.contents[..found.extent]) == found.count
+
+  found.contents[..found.extent] + latest[found.extent..]
+}
