@@ -133,6 +133,30 @@ pub fn Mapping.mount<blocks, pages, logs>(edit repair: Report) -> Mapping<blocks
   require blocks >= 1, pages >= 2, logs >= 1
   require pages <= 255, blocks + logs + 1 <= 1 << 16
 
+  // It refuses the same chips as formatting, and has another refusal for what's on one that fits.
+  claim any Flash.geometry returned shape {
+    (fails WrongChip) == (shape.blocks < blocks + logs + 1 or shape.pages_per_block != pages)
+      and if succeeds { result.sector_size == shape.page_size }
+  }
+
+  // The report has all that the chip was asked to do, and a refusal changes nothing.
+  claim Flash.copy_page.calls.size == if succeeds { repair.copies } else { 0 }
+  claim Flash.erase.calls.size == if succeeds { repair.erasures } else { 0 }
+  claim if succeeds { repair.copies < pages and repair.erasures <= 1 } else { repair == old repair }
+
+  // A Chip makes its callers prove that they stay inside the card's blocks, and only copy to a page
+  // that the chip has said is erased, as are all those after it.
+  claim never uses Flash except [
+    Flash.geometry,
+    Chip.discover,
+    Chip.is_programmed,
+    Chip.read_spare,
+    Chip.copy_page,
+    Chip.erase,
+  ]
+
+  claim terminates
+
   sector_size = check_chip<blocks, pages, logs>()
   Mapping { sector_size, layout: Layout<blocks, pages, logs>.mount(edit repair) }
 }

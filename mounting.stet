@@ -26,6 +26,10 @@ pub fn Layout.mount<blocks, pages, logs>(edit repair: Report) -> Layout<blocks, 
     every log in 0..logs { not result.log_blocks[log].can_be_promoted() }
   }
 
+  claim Flash.copy_page.calls.size == if succeeds { repair.copies } else { 0 }
+  claim Flash.erase.calls.size == if succeeds { repair.erasures } else { 0 }
+  claim if succeeds { repair.copies < pages and repair.erasures <= 1 } else { repair == old repair }
+
   var layout = Layout<blocks, pages, logs>.blank(Chip<blocks + logs + 1, pages>.unread())
   var findings = Findings<blocks, pages, logs> {
     taken: BlockSet<blocks + logs + 1>.new(),
@@ -284,6 +288,8 @@ inline fn Layout.keep_page<blocks, pages, logs>(
 fn Layout.finish_move<blocks, pages, logs>(edit self, found: Survey<pages>) -> Report {
   proved require @is_consistent(), @has_replayed(logs), @spare_has(found)
   claim @is_valid() and @has_replayed(logs)
+  claim Flash.copy_page.calls.size == result.copies and Flash.erase.calls.size == result.erasures
+  claim result.copies < pages and result.erasures == 1
 
   block = on_card<blocks>(found.first.block)
   old_home = @logical_blocks[block].home

@@ -22,12 +22,24 @@ pub fn write_and_read(edit card: Card, edit chip: SimulatedFlash, sector: Int, e
   }
 }
 
+pub fn mount_without_a_heap(edit chip: SimulatedFlash, edit repair: Report) -> Card {
+  claim never allocates
+
+  with Flash = edit chip { Card.mount(edit repair) }
+}
+
 // The mapping never panics. That's claimed here for the same reason: a chip's driver may. Each call
 // has a function to itself, since after another it would only be proved for what that one accepts.
 pub fn format_never_panics() -> Card uses Flash {
   claim never panics
 
   Card.format()
+}
+
+pub fn mount_never_panics(edit repair: Report) -> Card uses Flash {
+  claim never panics
+
+  Card.mount(edit repair)
 }
 
 pub fn read_never_panics(card: Card, sector: Int, edit buffer: [u8]) uses Flash {
