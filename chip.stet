@@ -105,6 +105,9 @@ pub spec fn Chip.has_read_truly<blocks, pages>(self) -> Bool {
   }
 }
 
+// How many times this call has asked the chip about a page's mark or its spare bytes.
+pub spec fn questions() -> Int { Flash.is_programmed.calls.size + Flash.read_spare.calls.size }
+
 // Erases each block, whatever it held.
 pub fn Chip.format<blocks, pages>() -> Chip<blocks, pages> {
   claim Flash.erase.calls.size == blocks and every block in 0..blocks { Flash.erase(block) called }

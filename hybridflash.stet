@@ -14,7 +14,7 @@ pub module
 // those. proved.stet shows that no call of `panic` is reached.
 must only panic explicitly
 
-import ./chip { Chip, Contents, is_reading_of }
+import ./chip { Chip, Contents, is_reading_of, questions }
 import ./flash { Flash }
 import ./layout { Layout, completing_is_cheaper, one_ordered_log_each }
 
@@ -155,6 +155,20 @@ pub fn Mapping.mount<blocks, pages, logs>(edit repair: Report) -> Mapping<blocks
     Chip.erase,
   ]
 
+  claim before Flash.is_programmed(address) { address.block <= blocks + logs }
+  claim before Flash.read_spare(address) { address.block <= blocks + logs }
+  claim before Flash.copy_page(source, target, _) {
+    max(source.block, target.block) <= blocks + logs
+  }
+
+  claim before Flash.erase(block) { block <= blocks + logs }
+
+  // That's 136,128 calls for 1,024 blocks, 64 pages and 8 logs.
+  claim Flash.geometry.calls.size
+      + questions()
+      + Flash.copy_page.calls.size
+      + Flash.erase.calls.size
+    <= pages * (2 * blocks + 9 * logs + 7)
   claim terminates
 
   sector_size = check_chip<blocks, pages, logs>()

@@ -10,7 +10,7 @@
 part layout_rules, mounting, mounting_rules
 
 import ./block_set { BlockSet }
-import ./chip { Chip, Contents, all_erased, count_written, erased_pages, unseen }
+import ./chip { Chip, Contents, all_erased, count_written, erased_pages, questions, unseen }
 import ./flash { Address, Flash, Spare }
 import ./hybridflash { Merge, Report, WrongCard }
 import ./log_block { LogBlock, LogPage }
@@ -424,6 +424,7 @@ fn Layout.move_block<blocks, pages, logs>(
 
   claim Flash.copy_page.calls.size == result and Flash.erase.calls.size == 1
   claim 0 <= result <= pages - first_missing
+  claim questions() <= pages
 
   newer = @take_from_logs(block)
   LogicalBlock { home: old_home, extent, .. } = @logical_blocks[block]
@@ -508,11 +509,12 @@ fn copy_pages<blocks, pages>(
   }
 
   claim Flash.copy_page.calls.size == result and 0 <= result <= pages - first
+  claim questions() <= pages
 
   var copies: u8 = 0
   for page in first..end {
     invariant 0 <= copies <= page - first
-    invariant Flash.copy_page.calls.size == copies
+    invariant Flash.copy_page.calls.size == copies and questions() <= page
     invariant chip.has_only_changed(new_home, first, page, old chip)
     invariant if chip.is_truthful {
       (old chip).is_truthful

@@ -29,6 +29,7 @@ pub fn Layout.mount<blocks, pages, logs>(edit repair: Report) -> Layout<blocks, 
   claim Flash.copy_page.calls.size == if succeeds { repair.copies } else { 0 }
   claim Flash.erase.calls.size == if succeeds { repair.erasures } else { 0 }
   claim if succeeds { repair.copies < pages and repair.erasures <= 1 } else { repair == old repair }
+  claim questions() <= pages * (2 * blocks + 9 * logs + 5)
 
   var layout = Layout<blocks, pages, logs>.blank(Chip<blocks + logs + 1, pages>.unread())
   var findings = Findings<blocks, pages, logs> {
@@ -38,6 +39,7 @@ pub fn Layout.mount<blocks, pages, logs>(edit repair: Report) -> Layout<blocks, 
 
   for home in 0..blocks + logs + 1 {
     invariant layout.agrees_with(findings, 0, 0) and layout.has_searched(findings, home)
+    invariant questions() <= 2 * pages * (home + findings.others())
 
     layout.find_role(edit findings, u16(home))
   }
@@ -46,6 +48,7 @@ pub fn Layout.mount<blocks, pages, logs>(edit repair: Report) -> Layout<blocks, 
   for log in 0..logs {
     invariant layout.is_consistent() and layout.has_replayed(log)
     invariant layout.spare_has(findings.unfinished)
+    invariant questions() <= pages * (2 * blocks + 4 * logs + 4 + 5 * log)
 
     layout.replay_log(log)
   }
@@ -65,6 +68,11 @@ fn Layout.find_role<blocks, pages, logs>(
   proved require @agrees_with(findings, 0, 0), @has_searched(findings, home)
   claim if succeeds {
     @agrees_with(findings, 0, 0) and @has_searched(findings, home + 1)
+  }
+
+  claim questions() <= 4 * pages
+  claim if succeeds {
+    questions() <= 2 * pages * (1 + findings.others() - (old findings).others())
   }
 
   found = survey<blocks, pages, logs>(edit @chip, home) else return
@@ -137,11 +145,14 @@ fn Layout.place_other<blocks, pages, logs>(
     @agrees_with(findings, 0, 0) and findings.has_only_taken(home, old findings)
   }
 
+  claim if succeeds { findings.others() == (old findings).others() + 1 }
+
   findings.taken.add(home)
   was_being_promoted = found.is_in_position and found.extent == pages
   if found.log is some(log) and not was_being_promoted {
     if findings.logs_in_use.has(log) { fail WrongCard {} }
     findings.logs_in_use.add(log)
+    proof one_more_log(old findings.logs_in_use, findings.logs_in_use, log)
     @log_blocks[log].reset(home)
   } else {
     if not found.is_in_position or findings.unfinished is not none { fail WrongCard {} }
@@ -206,6 +217,7 @@ fn Layout.replay_log<blocks, pages, logs>(edit self, log: Size) fails WrongCard 
 
   require log < logs
   proved require @is_consistent(), @has_replayed(log)
+  claim questions() <= 5 * pages
   claim if succeeds { @is_consistent() and @has_replayed(log + 1) }
   claim if succeeds {
     @spare == old @spare
@@ -218,7 +230,7 @@ fn Layout.replay_log<blocks, pages, logs>(edit self, log: Size) fails WrongCard 
   for page in 0..Int(found.extent) {
     invariant @is_consistent() and @log_blocks[log].size == page and @log_blocks[log].home == home
     invariant @spare == old @spare and @chip.has_only_changed(home, 0, pages, old @chip)
-    invariant found.describes(@chip, home)
+    invariant found.describes(@chip, home) and questions() <= 2 * pages + 3 * page
     invariant every other in 0..logs {
       other == log or @log_blocks[other].has_only_lost((old @log_blocks)[other])
     }
@@ -235,6 +247,7 @@ fn Layout.replay_page<blocks, pages, logs>(edit self, log: Size) fails WrongCard
   proved require @is_consistent(), not @log_blocks[log].is_full()
   proved require @chip.at(@log_blocks[log].home, @log_blocks[log].size) == unseen
   claim if succeeds { @is_consistent() and @has_one_more_page(log, old self) }
+  claim questions() <= 3
 
   page = @log_blocks[log].size
   tag = read_tag<blocks, pages, logs>(@chip, Address { block: @log_blocks[log].home, page })
@@ -289,7 +302,7 @@ fn Layout.finish_move<blocks, pages, logs>(edit self, found: Survey<pages>) -> R
   proved require @is_consistent(), @has_replayed(logs), @spare_has(found)
   claim @is_valid() and @has_replayed(logs)
   claim Flash.copy_page.calls.size == result.copies and Flash.erase.calls.size == result.erasures
-  claim result.copies < pages and result.erasures == 1
+  claim result.copies < pages and result.erasures == 1 and questions() <= pages
 
   block = on_card<blocks>(found.first.block)
   old_home = @logical_blocks[block].home

@@ -145,3 +145,32 @@ spec fn finished<pages>(found: Survey<pages>, latest: [Contents; pages]) -> [Con
 
   found.contents[..found.extent] + latest[found.extent..]
 }
+
+// How many blocks have been found that are in use and aren't homes. Only those make a mount read a
+// block twice.
+spec fn Findings.others<blocks, pages, logs>(self) -> Int {
+  claim 0 <= result <= logs + 1
+
+  count_logs(@logs_in_use) + Int(@unfinished is not none)
+}
+
+spec fn count_logs<logs>(set: BlockSet<logs>) -> Int {
+  opaque
+
+  claim 0 <= result <= logs
+
+  range_list(0, logs).sum(log => Int(set.has(log)))
+}
+
+proof fn one_more_log<logs>(before: BlockSet<logs>, after: BlockSet<logs>, added: Size) {
+  require added < logs, not before.has(added)
+  require every log in 0..logs { after.has(log) == (log == added or before.has(log)) }
+  claim count_logs(after) == count_logs(before) + 1
+
+  sum_differs_at(
+    range_list(0, logs),
+    added,
+    log => Int(before.has(log)),
+    log => Int(after.has(log)),
+  )
+}

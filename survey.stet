@@ -1,6 +1,6 @@
 // What one block of the chip holds, going by the tags of its pages.
 
-import ./chip { Chip, Contents, count_written, erased_pages, unseen }
+import ./chip { Chip, Contents, count_written, erased_pages, questions, unseen }
 import ./flash { Address, Flash }
 import ./hybridflash { Merge, WrongCard }
 import ./tag { Stamp, Tag }
@@ -52,6 +52,7 @@ pub fn read_tag<blocks, pages, logs>(chip: Chip<blocks + logs + 1, pages>, addre
     fails WrongCard {
   require blocks + logs + 1 <= 1 << 16
   proved require address.block <= blocks + logs and address.page < pages
+  claim questions() == 1
   claim if succeeds { result.block < blocks }
   claim if succeeds and result.entry is some(entry) { entry.log < logs and entry.position < pages }
 
@@ -66,6 +67,7 @@ pub fn survey<blocks, pages, logs>(
   require pages <= 255, blocks + logs + 1 <= 1 << 16
   proved require home <= blocks + logs
   claim chip.has_only_changed(home, 0, pages, old chip) and chip.is_truthful == old chip.is_truthful
+  claim questions() <= 2 * pages
   claim if succeeds and result is none { chip.is_erased_from(home, 0) }
   claim if succeeds and result is some(found) {
     found.describes(chip, home) and found.fits(blocks, logs)
@@ -74,7 +76,7 @@ pub fn survey<blocks, pages, logs>(
   var found: Survey<pages>? = none
   for page in 0..pages {
     invariant chip.has_only_changed(home, 0, page, old chip)
-    invariant chip.is_truthful == old chip.is_truthful
+    invariant chip.is_truthful == old chip.is_truthful and questions() <= 2 * page
     invariant if found is some(so_far) { so_far.extent <= page and so_far.fits(blocks, logs) }
     invariant every done in 0..page { chip.at(home, done) == contents_of(found)[done] }
 
