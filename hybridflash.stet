@@ -163,12 +163,8 @@ pub fn Mapping.mount<blocks, pages, logs>(edit repair: Report) -> Mapping<blocks
 
   claim before Flash.erase(block) { block <= blocks + logs }
 
-  // That's 136,128 calls for 1,024 blocks, 64 pages and 8 logs.
-  claim Flash.geometry.calls.size
-      + questions()
-      + Flash.copy_page.calls.size
-      + Flash.erase.calls.size
-    <= pages * (2 * blocks + 9 * logs + 7)
+  // With the changes, that's at most 136,065 calls for 1,024 blocks, 64 pages and 8 logs.
+  claim Flash.geometry.calls.size == 1 and questions() <= pages * (2 * blocks + 9 * logs + 5)
   claim terminates
 
   sector_size = check_chip<blocks, pages, logs>()

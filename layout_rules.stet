@@ -11,6 +11,8 @@ pub spec fn Layout.is_valid<blocks, pages, logs>(self) -> Bool {
 // All that's true of it while a mount fills in the logs. They and the spare may then have pages
 // that the tables don't know of yet.
 pub spec fn Layout.is_consistent<blocks, pages, logs>(self) -> Bool {
+  opaque
+
   @tables_know_the_logs()
     and @has_no_sector_twice()
     and @has_distinct_homes()

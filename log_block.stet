@@ -143,6 +143,17 @@ pub fn LogBlock.append<pages>(edit self, sector: Size) -> Size {
   page
 }
 
+// Records that the next page has been programmed, with a sector that has a newer copy.
+pub fn LogBlock.skip<pages>(edit self) {
+  claim @size == old @size + 1 and @home == old @home
+  claim every page in 0..pages { @sector_at(page) == (old self).sector_at(page) }
+
+  if @is_full() { panic("a full log was appended to") }
+
+  @is_in_order = false
+  @size += 1
+}
+
 // Records that a page's sector has a newer copy. The log is then out of order, since promoting it
 // would bring the old copy back.
 pub fn LogBlock.supersede<pages>(edit self, page: Size) {

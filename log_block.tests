@@ -30,3 +30,9 @@ test "a superseded page is forgotten, but isn't free again" {
   expect log.find(5) is none and log.sector_at(1) is none and log.ordered_block() is none
   expect log.append(7) == 3 and log.is_full() and log.ordered_block() is none
 }
+
+test "a page that's skipped is used up, and ends a log's order" {
+  var log = log_of([4, 5])
+  log.skip()
+  expect log.sector_at(2) is none and log.ordered_block() is none and log.append(7) == 3
+}

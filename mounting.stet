@@ -14,7 +14,7 @@ type Findings<blocks, pages, logs> {
   logs_in_use: BlockSet<logs>,
 
   // A new home whose old one hasn't been erased. It's the spare until it's been finished.
-  unfinished: Survey<pages>? = none,
+  unfinished: Survey<blocks, pages, logs>? = none,
 }
 
 pub fn Layout.mount<blocks, pages, logs>(edit repair: Report) -> Layout<blocks, pages, logs>
@@ -80,7 +80,7 @@ fn Layout.find_role<blocks, pages, logs>(
   prove @agrees_with(findings, 0, 0)
   if not found.is_in_position { return @place_other(edit findings, home, found) }
 
-  block = on_card<blocks>(found.first.block)
+  block = found.first.block
   if @logical_blocks[block].extent == 0 { return @place_home(edit findings, block, home, found) }
 
   // There's no RAM to keep each home's stamp, so the one that was found earlier is read again.
@@ -101,7 +101,7 @@ fn Layout.place_home<blocks, pages, logs>(
   edit findings: Findings<blocks, pages, logs>,
   block: Size,
   home: u16,
-  found: Survey<pages>,
+  found: Survey<blocks, pages, logs>,
 ) {
   require block < blocks, home <= blocks + logs
   proved require @agrees_with(findings, 0, 0), not findings.taken.has(home)
@@ -136,11 +136,11 @@ fn Layout.place_other<blocks, pages, logs>(
   edit self,
   edit findings: Findings<blocks, pages, logs>,
   home: u16,
-  found: Survey<pages>,
+  found: Survey<blocks, pages, logs>,
 ) fails WrongCard {
   require home <= blocks + logs
   proved require @agrees_with(findings, 0, 0), not findings.taken.has(home)
-  proved require found.describes(@chip, home), found.fits(blocks, logs)
+  proved require found.describes(@chip, home)
   claim if succeeds {
     @agrees_with(findings, 0, 0) and findings.has_only_taken(home, old findings)
   }
@@ -261,19 +261,18 @@ fn Layout.replay_page<blocks, pages, logs>(edit self, log: Size) fails WrongCard
   rival = @locate(sector)
   has_rival = @chip.is_programmed(rival)
   if has_rival and read_tag<blocks, pages, logs>(@chip, rival).stamp > tag.stamp {
-    @skip_page(log, sector)
+    @skip_page(log)
   } else {
     @keep_page(log, sector, not has_rival)
   }
 }
 
-inline fn Layout.skip_page<blocks, pages, logs>(edit self, log: Size, sector: Size) {
-  require log < logs, sector < blocks * pages
+inline fn Layout.skip_page<blocks, pages, logs>(edit self, log: Size) {
+  require log < logs
   proved require @is_consistent(), not @log_blocks[log].is_full()
   claim @is_consistent() and @has_one_more_page(log, old self)
 
-  page = @log_blocks[log].append(sector)
-  @log_blocks[log].supersede(page)
+  @log_blocks[log].skip()
   proof stays_in_a_log(old self, self, -1)
 }
 
@@ -298,27 +297,59 @@ inline fn Layout.keep_page<blocks, pages, logs>(
 
 // Carries on moving a block to the new home that's standing in as the spare. If that was a log, the
 // log is empty already. A cut leaves the same move for the next mount, with fewer copies to make.
-fn Layout.finish_move<blocks, pages, logs>(edit self, found: Survey<pages>) -> Report {
+fn Layout.finish_move<blocks, pages, logs>(
+  edit self,
+  found: Survey<blocks, pages, logs>,
+) -> Report {
   proved require @is_consistent(), @has_replayed(logs), @spare_has(found)
   claim @is_valid() and @has_replayed(logs)
   claim Flash.copy_page.calls.size == result.copies and Flash.erase.calls.size == result.erasures
   claim result.copies < pages and result.erasures == 1 and questions() <= pages
 
-  block = on_card<blocks>(found.first.block)
+  block = found.first.block
   old_home = @logical_blocks[block].home
 
   // An ordered log may have sectors that are past the end of those at home.
   @logical_blocks[block].extent = max(@logical_blocks[block].extent, found.extent)
   proof stays_in_a_log(old self, self, -1)
+  prove @is_consistent()
   copies = @move_block(block, @spare, found.extent)
   spec moved = self
-  @logical_blocks[block].written = found.count + copies
   @spare = old_home
-  @latest = proof_only(@latest.with_item_at(block, finished(found, @latest[block])))
   proof stays_in_a_log(moved, self, -1)
+  @recount(found, copies)
+  Report { merge: found.interrupted_merge(), copies, erasures: 1 }
+}
+
+// Counts the sectors of a block whose move has been finished. Some may only ever have been in the
+// pages that were found in its new home.
+inline fn Layout.recount<blocks, pages, logs>(
+  edit self,
+  found: Survey<blocks, pages, logs>,
+  copies: u8,
+) {
+  spec block = found.first.block
+  spec home = (old @logical_blocks)[block].home
+
+  proved require @tables_know_the_logs(), @has_no_sector_twice(), @has_distinct_homes()
+  proved require @homes_are_erased_ahead(), @counts_are_right(), copies <= pages - found.extent
+  proved require every log in 0..logs { not @log_blocks[log].has_block_before(block, pages) }
+  proved require every page in 0..Int(found.extent) { @chip.at(home, page) == found.contents[page] }
+  proved require if @chip.is_truthful {
+    @keeps_latest_outside(block)
+      and @has_sectors(home, block, found.extent, pages)
+      and copies == count_written(@latest[block][found.extent..])
+  }
+
+  claim @is_consistent()
+
+  written = Int(found.count) + copies
+  if written > pages { panic("a block has more sectors than pages") }
+  @logical_blocks[found.first.block].written = u8(written)
+  @latest = proof_only(@latest.with_item_at(block, finished(found, @latest[block])))
+  proof stays_in_a_log(old self, self, -1)
   prove @counts_are_right()
   prove if @chip.is_truthful { @logs_have_latest() }
-  prove if @chip.is_truthful { @has_sectors(@logical_blocks[block].home, block, 0, pages) }
+  prove if @chip.is_truthful { @has_sectors(home, block, 0, pages) }
   prove if @chip.is_truthful { @homes_have_the_rest() }
-  Report { merge: found.interrupted_merge(), copies, erasures: 1 }
 }

@@ -45,7 +45,7 @@ spec fn Layout.agrees_with<blocks, pages, logs>(
       }
     })
     and if findings.unfinished is some(found) {
-      findings.has_taken(@spare) and found.describes(@chip, @spare) and found.fits(blocks, logs)
+      findings.has_taken(@spare) and found.describes(@chip, @spare)
     }
 }
 
@@ -92,9 +92,12 @@ spec fn Layout.has_searched<blocks, pages, logs>(
 }
 
 // Whether the spare has the pages of an unfinished move, or is erased if there's none.
-spec fn Layout.spare_has<blocks, pages, logs>(self, unfinished: Survey<pages>?) -> Bool {
+spec fn Layout.spare_has<blocks, pages, logs>(
+  self,
+  unfinished: Survey<blocks, pages, logs>?,
+) -> Bool {
   if unfinished is some(found) {
-    found.describes(@chip, @spare) and found.fits(blocks, logs)
+    found.describes(@chip, @spare)
   } else {
     @chip.is_erased_from(@spare, 0)
   }
@@ -131,7 +134,10 @@ spec fn Layout.has_one_more_page<blocks, pages, logs>(
 
 // What a block's sectors hold once its new home has been finished: the pages that were found there,
 // and after those, the latest writes from elsewhere.
-spec fn finished<pages>(found: Survey<pages>, latest: [Contents; pages]) -> [Contents; pages] {
+spec fn finished<blocks, pages, logs>(
+  found: Survey<blocks, pages, logs>,
+  latest: [Contents; pages],
+) -> [Contents; pages] {
   opaque
 
   claim every page in 0..pages {

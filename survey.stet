@@ -5,7 +5,7 @@ import ./flash { Address, Flash }
 import ./hybridflash { Merge, WrongCard }
 import ./tag { Stamp, Tag }
 
-pub type Survey<pages> {
+pub type Survey<blocks, pages, logs> {
   pub readonly first: Tag,  // That of its first programmed page.
   pub readonly newest: Stamp,
   pub readonly extent: u8,  // One more than its highest programmed page.
@@ -18,7 +18,10 @@ pub type Survey<pages> {
   pub readonly log: u16?,
 
   pub readonly contents: ProofOnly<[Contents; pages]>,
-} where 1 <= count <= extent <= pages
+}
+  where 1 <= count <= extent <= pages
+    and first.block < blocks
+    and if log is some(number) { number < logs }
   claim @count == count_written(@contents)
   claim every page in Int(@extent)..pages { @contents[page] is none }
   claim if @log is not none {
@@ -27,17 +30,16 @@ pub type Survey<pages> {
   claim if @log is not none { @count == @extent }
 
 // For claims: whether a block of the chip has the pages that were found, and no others.
-pub spec fn Survey.describes<pages, size>(self, chip: Chip<size, pages>, home: Int) -> Bool {
+pub spec fn Survey.describes<blocks, pages, logs>(
+  self,
+  chip: Chip<blocks + logs + 1, pages>,
+  home: Int,
+) -> Bool {
   every page in 0..pages { chip.at(home, page) == @contents[page] }
 }
 
-// For claims: whether it names only a block and a log that a card has.
-pub spec fn Survey.fits<pages>(self, blocks: Int, logs: Int) -> Bool {
-  @first.block < blocks and if @log is some(log) { log < logs }
-}
-
 // For a new home that wasn't finished, the kind of merge that was making it.
-pub fn Survey.interrupted_merge<pages>(self) -> Merge {
+pub fn Survey.interrupted_merge<blocks, pages, logs>(self) -> Merge {
   if @log is not none {
     :promoted
   } else if @first.entry is not none {
@@ -63,21 +65,19 @@ pub fn read_tag<blocks, pages, logs>(chip: Chip<blocks + logs + 1, pages>, addre
 pub fn survey<blocks, pages, logs>(
   edit chip: Chip<blocks + logs + 1, pages>,
   home: u16,
-) -> Survey<pages>? fails WrongCard {
+) -> Survey<blocks, pages, logs>? fails WrongCard {
   require pages <= 255, blocks + logs + 1 <= 1 << 16
   proved require home <= blocks + logs
   claim chip.has_only_changed(home, 0, pages, old chip) and chip.is_truthful == old chip.is_truthful
   claim questions() <= 2 * pages
   claim if succeeds and result is none { chip.is_erased_from(home, 0) }
-  claim if succeeds and result is some(found) {
-    found.describes(chip, home) and found.fits(blocks, logs)
-  }
+  claim if succeeds and result is some(found) { found.describes(chip, home) }
 
-  var found: Survey<pages>? = none
+  var found: Survey<blocks, pages, logs>? = none
   for page in 0..pages {
     invariant chip.has_only_changed(home, 0, page, old chip)
     invariant chip.is_truthful == old chip.is_truthful and questions() <= 2 * page
-    invariant if found is some(so_far) { so_far.extent <= page and so_far.fits(blocks, logs) }
+    invariant if found is some(so_far) { so_far.extent <= page }
     invariant every done in 0..page { chip.at(home, done) == contents_of(found)[done] }
 
     address = Address { block: home, page }
@@ -89,15 +89,19 @@ pub fn survey<blocks, pages, logs>(
   found
 }
 
-spec fn contents_of<pages>(found: Survey<pages>?) -> [Contents; pages] {
+spec fn contents_of<blocks, pages, logs>(found: Survey<blocks, pages, logs>?) -> [Contents; pages] {
   if found is some(so_far) { so_far.contents } else { erased_pages<pages>() }
 }
 
 // Adds a programmed page to what was found in the pages before it.
-fn with_page<pages>(found: Survey<pages>?, page: u8, tag: Tag) -> Survey<pages> {
+fn with_page<blocks, pages, logs>(
+  found: Survey<blocks, pages, logs>?,
+  page: u8,
+  tag: Tag,
+) -> Survey<blocks, pages, logs> {
   require page < pages <= 255, (found?.extent else 0) <= page
-  claim result.extent == page + 1 and result.first == (found?.first else tag)
-  claim result.log is none or result.log == tag.entry?.log
+  require tag.block < blocks, if tag.entry is some(entry) { entry.log < logs }
+  claim result.extent == page + 1
   claim result.contents == contents_of(found).with_item_at(page, unseen)
 
   first = found?.first else tag

@@ -16,22 +16,38 @@ stet add "$package" cards/hybridflash
 
 rm -f src/main.tests
 cat > src/main.stet <<END
-import cards/hybridflash { Mapping }
+import cards/hybridflash { Mapping, Report }
 import cards/hybridflash/flash { Flash, Geometry }
 import cards/hybridflash/simulated { SimulatedFlash }
 
 fn main() {
   geometry = Geometry { blocks: $((blocks + logs + 1)), pages_per_block: $pages, page_size: 1 }
-  with Flash = SimulatedFlash(geometry) {
-    var card = Mapping<$blocks, $pages, $logs>.format(), buffer = [u8(0)]
+  var chip = SimulatedFlash(geometry), buffer = [u8(0)], repair = Report {}
+  with Flash = edit chip {
+    var card = Mapping<$blocks, $pages, $logs>.format()
     for sector in 0..$pages { _ = card.write(sector, ['a']) }
     for sector in 0..$((pages - 1)) { _ = card.write(sector, ['b']) }
     report = card.write($((pages - 1)), ['b'])
     card.read(0, edit buffer)
     Console.print("{report}; {Char(buffer[0])}")
   }
+
+  // This rewrite is cut off before the erasure of its promotion.
+  chip.cut_power_after($pages)
+  with Flash = edit chip {
+    var card = Mapping<$blocks, $pages, $logs>.mount(edit repair)
+    for sector in 0..$pages { _ = card.write(sector, ['c']) }
+  }
+
+  chip.restore_power()
+  with Flash = edit chip {
+    card = Mapping<$blocks, $pages, $logs>.mount(edit repair)
+    card.read(0, edit buffer)
+    Console.print("{repair}; {Char(buffer[0])}")
+  }
 }
 END
 
 stet release
-[ "$(out/main)" = "promoted a log: 0 copies, 1 erasure; b" ]
+[ "$(out/main)" = "promoted a log: 0 copies, 1 erasure; b
+promoted a log: 0 copies, 1 erasure; c" ]
