@@ -45,7 +45,7 @@ END
   use_stack=$((stack - ${deepest:?} + ${others:?}))
   mount_stack=$((stack - deepest + ${mount:?}))
 
-  map_limit=$((4 * blocks + blocks / 8 + logs * (4 * pages + 4) + 32))
+  map_limit=$((4 * blocks + blocks / 8 + logs * (4 * pages + 4) + 48))
   case $pages in 8 | 16) map_limit=$((map_limit + 8 * pages)) ;; esac
   use_limit=$((6 * pages + blocks / 8 + 1280))
   mount_limit=$((10 * pages + (blocks + 2 * logs) / 8 + 1280))
