@@ -1,18 +1,19 @@
 # hybridflash
-A flash layer for tiny controllers. It maps whole blocks, and absorbs scattered overwrites in a few log blocks that are mapped page by page. A card of 65,536 sectors needs under 8 KiB of RAM, counting the stack of a merge, and no heap, where a map of every page would take 128 KiB.
+A flash layer for tiny controllers. It maps whole blocks, and absorbs scattered overwrites in a few log blocks that are mapped page by page. A card of 65,536 sectors needs under 8 KiB of RAM, counting the stack of a merge or a mount, and no heap, where a map of every page would take 128 KiB. Its power can be cut without warning, since mounting rebuilds the map from the chip.
 
 Add it with `stet add DIR cards/hybridflash`, where DIR is this folder.
 
 ```stet
-import cards/hybridflash { Mapping }
+import cards/hybridflash { Mapping, Report }
 import cards/hybridflash/flash { Flash, Geometry }
 import cards/hybridflash/simulated { SimulatedFlash }
 
 fn main() {
   // The chip has 1,024 blocks for data, 8 for logs and 1 spare.
   var chip = SimulatedFlash(Geometry { blocks: 1033, pages_per_block: 64, page_size: 512 })
+  var buffer = [u8(0); 512], repair = Report {}
   with Flash = edit chip {
-    var card = Mapping<1024, 64, 8>.format(), buffer = [u8(0); 512]
+    var card = Mapping<1024, 64, 8>.format()
     for sector in 0..64 { _ = card.write(sector, ['a'; 512]) }
     for sector in 0..63 { _ = card.write(sector, ['b'; 512]) }
     report = card.write(63, ['b'; 512])
@@ -21,19 +22,58 @@ fn main() {
     card.read(5, edit buffer)
     Console.print("{Char(buffer[0])}")  // b
   }
+
+  // There's no unmounting. The power fails just as this rewrite is about to be promoted.
+  chip.cut_power_after(64)
+  with Flash = edit chip {
+    var card = Mapping<1024, 64, 8>.mount(edit repair)
+    for sector in 0..64 { _ = card.write(sector, ['c'; 512]) }
+  }
+
+  chip.restore_power()
+  with Flash = edit chip {
+    card = Mapping<1024, 64, 8>.mount(edit repair)
+    Console.print("{repair}")  // promoted a log: 0 copies, 1 erasure
+
+    card.read(5, edit buffer)
+    Console.print("{Char(buffer[0])}")  // c
+  }
 }
 ```
 
 | Call | What it does |
 |-|-|
 | `Mapping<blocks, pages, logs>.format()` | Erases `blocks + logs + 1` blocks of the chip, and returns a blank card of `blocks * pages` sectors. It fails with `WrongChip` if the chip doesn't fit. |
+| `Mapping<blocks, pages, logs>.mount(edit repair)` | Returns the card that those blocks hold, or a blank one if they're all erased. `repair` gets a `Report` of any merge that it had to finish. It fails with `WrongChip` as `format` does, and with `WrongCard` if a page was written with other sizes, or by something else. |
 | `write(sector, contents)` | Stores a sector, and returns a `Report` with the `merge`, `copies` and `erasures` that this caused. |
 | `read(sector, edit buffer)` | Gives the sector's latest write, or bytes of 0xff if it has had none. |
 | `sector_count()`, `sector_size` | The card's size. A sector is one page of the chip. |
 
-`read` and `write` fail with `:no_such_sector` or `:wrong_size`. A block can have 2 to 255 pages, and a mapping can use up to 65,536 blocks, or else `format` panics. Always use a mapping with the chip that it formatted. For a real chip, provide the port in flash.stet. The map is only in RAM, so a card doesn't survive a loss of power.
+`read` and `write` fail with `:no_such_sector` or `:wrong_size`. A block can have 2 to 255 pages, and a mapping can use up to 65,536 blocks, or else `format` and `mount` panic. Always use a mapping with the chip that it formatted or mounted, and drop it before you mount or format that chip again.
 
 demo/main.stet takes a small card through each kind of merge: `stet build demo/main.stet -o tmp/demo && tmp/demo`.
+
+## Losing power
+A *change* is one program, copy or erasure. The power may fail between any two, but **each change has to happen whole or not at all.** A page that's half programmed, or a block that's half erased, isn't handled.
+
+| If the card stopped | Then after `mount` |
+|-|-|
+| between calls | The chip is unchanged, and every later read and report is what it would have been without the stop. |
+| during a write | That sector has its old or its new contents, and keeps them. Every other has its latest write. If a merge was moving a block, the mount finishes that, with fewer than `pages` copies and one erasure. |
+| during a mount | The next mount carries on from there. |
+| during a format | The card works, with any contents, or else it's refused with `WrongCard`. Formatting again always works. |
+
+Mounting looks at every page of the card, and takes at most `pages * (2 * blocks + 9 * logs + 6) + 1` calls to the chip. That's 136,065 for `Mapping<1024, 64, 8>`.
+
+To test your own code, `cut_power_after(changes)` makes a `SimulatedFlash` drop every change after that many, until `restore_power()`. The mapping can't tell, so its calls still return. `has_power()` says whether the next change would be made.
+
+## A real chip
+Provide the port in flash.stet. Besides reading, programming, copying and erasing, a driver has to offer:
+- **16 spare bytes for each page.** `program` takes them, and has to store them in the same change as the contents. `read_spare` gives them back. tag.stet has their layout.
+- **New spare bytes for a copy.** `copy_page` takes the contents from its source, and the spare bytes from its caller.
+- **`is_programmed`,** which has to be right after a loss of power too, even for a page of nothing but 0xff.
+
+The spare bytes number a card's writes, and the blocks that its merges move, in 56 bits. That lasts 2,000 years at a million a second, after which `mount` would refuse the card. Bad blocks aren't handled.
 
 ## Merges
 When a write finds no log that it can use, the log that needs the fewest copies is merged. A log that fills in perfect order is promoted at once.
@@ -60,13 +100,14 @@ So the worst write costs `pages * pages` copies. These are the averages for a wr
 ## Memory
 | | At most, in bytes | For `Mapping<1024, 64, 8>` |
 |-|-|-:|
-| The map | `4 * blocks + blocks / 8 + logs * (4 * pages + 4) + 32` | 6.2 KiB |
+| The map | `4 * blocks + blocks / 8 + logs * (4 * pages + 4) + 48` | 6.2 KiB |
 | The stack, with a merge's scratch space | `6 * pages + blocks / 8 + 1280` | 1.1 KiB |
+| The stack while mounting | `10 * pages + (blocks + 2 * logs) / 8 + 1280` | 1.3 KiB |
 
-If a block has 8 or 16 pages, the compiler may pad the map by up to `8 * pages` bytes more. The stack is for x86-64, and leaves out the chip's driver. These limits come from measuring, so **measure your own size** with `test/memory.sh BLOCKS PAGES LOGS`.
+A card needs its map and the larger of the two stacks. If a block has 8 or 16 pages, the compiler may pad the map by up to `8 * pages` bytes more. The stack is for x86-64, and leaves out the chip's driver. These limits come from measuring, so **measure your own size** with `test/memory.sh BLOCKS PAGES LOGS`.
 
 ## What's proved
-These hold after any sequence of calls. The claims are on `format`, `read` and `write` in hybridflash.stet, and in proved.stet.
+These hold of a formatted card after any sequence of calls. The claims are on `format`, `mount`, `read` and `write` in hybridflash.stet, and in proved.stet.
 
 Whatever the chip answers:
 - **No page is programmed twice between erasures,** or after a later page of its block. Nothing outside the formatted blocks is touched.
@@ -82,15 +123,26 @@ If the chip behaves like the model in chip.stet, so that each page keeps what it
 - An ordered log keeps its order until a write goes to it, and is never gathered while it's in order. Once it has two sectors, a write to another block can complete it, but can't spoil it.
 - Rewriting a block in order ends in a promotion, and only its first write can cause copies. That's for a block whose first sector has been written, and isn't in a log.
 
-On the simulated chip, reads and writes never allocate.
+On the simulated chip, reads, writes and mounts never allocate.
+
+### Of a mounted card
+Whatever the chip answers:
+- **Mounting never panics,** and it ends, within the number of calls given above. It never looks at or touches a block beyond the card's.
+- It programs no page of its own, makes fewer than `pages` copies and at most one erasure, and reports exactly those.
+- **A refused mount changes nothing,** and the refusal is `WrongChip` exactly when the chip doesn't fit.
+- A page is only programmed or copied to if it and all those after it in its block are known to be erased, because the chip told the mount so, or because the card has erased them since. So **if the chip answered truly, no page is programmed twice or out of order,** wherever the power was cut.
+
+The card that it gives has every property listed for a formatted one, with two differences. Reading back is proved only for **the sectors that have been written since the mount.** And a log's cost is defined from the sectors that the mount found, and those written since. That it finds the right ones, with their latest writes, is only tested.
 
 ### Where the proofs stop
-- They take it that only this mapping uses its blocks, and that it's always used with the chip that it formatted. They don't cover a driver, a chip that fails to program or erase, or a loss of power.
-- Stet proves each size separately. `stet prove` covers all of the above for `Mapping<1024, 64, 8>`, and building your program doesn't repeat it for another size. Releasing it repeats only a part, which can take a minute.
+- They take it that only this mapping uses its blocks, and that it's always used with the chip that it formatted or mounted. They don't cover a driver, or a chip that fails to program or erase. They say nothing of what's in the spare bytes, so they don't show that a write survives a loss of power.
+- Stet proves each size separately. `stet prove` covers all of the above for `Mapping<1024, 64, 8>`, and building your program doesn't repeat it for another size. Releasing it repeats only a part, which can take two minutes.
 
 **To prove your own size,** run `./prove_size.sh BLOCKS PAGES LOGS` in this folder, which takes about a minute. It exits with 0 only if every claim is proved. slow/sizes.sh does that for the smallest card, the most pages, the most blocks and three ordinary sizes.
 
 ## What's only tested, or checked as it runs
+- **That a mount accepts a card, and gives back its latest writes.** Cards that are mounted after every write are compared with ones that never stop. With random cuts in writes and mounts, each report is compared with a plain version's. Every cut in every sequence of 5 writes to a tiny card is followed by the audit below.
+- That a cut during formatting leaves a card that works or is refused, that an erased chip mounts as a blank card, and which pages get `WrongCard`.
 - Which log takes a scattered write, and which is merged in a tie. Each write's report is compared with a plain version's, up to the largest number of pages and of blocks.
 - That the model and the costs mean what they should. An audit works out reading back, promotion and the cheapest log from the simulated chip's contents, for every sequence of 6 or 7 writes to tiny cards, and for random traffic on small ones. Another test reaches `pages * pages` copies.
 - Which of the two refusals a bad request gets.

@@ -5,7 +5,8 @@
 // appended to one of a few log blocks, which are mapped page by page. Merging a log moves its
 // sectors back into position, and leaves it empty.
 //
-// This file decides where each write goes, and which log is merged. layout.stet carries that out.
+// This file decides where each write goes, and which log is merged. layout.stet carries that out,
+// and mounting.stet rebuilds the map from the chip.
 
 pub module
 
@@ -72,7 +73,8 @@ pub unique type Mapping<blocks, pages, logs> {
   // A log that's filled in perfect order never waits to be promoted.
   claim every log in 0..logs { not @layout.log_blocks[log].can_be_promoted() }
 
-// For claims: what was last written to a sector, or none if nothing has been.
+// For claims: what was last written to a sector, or none if nothing has been. One that a mount
+// found on the chip is `unseen` until it's written again.
 pub spec fn Mapping.latest_write<blocks, pages, logs>(self, sector: Int) -> Contents {
   @layout.latest_write(sector)
 }

@@ -238,11 +238,11 @@ inline fn Layout.note_write<blocks, pages, logs>(
   if is_first and logical.written < pages { logical.written += 1 }
 }
 
-// Checks a block that a log names, so that it can index the tables without the help of `is_valid`.
+// Checks a block that one table names, so that it can index another without the help of `is_valid`.
 fn on_card<blocks>(block: Size) -> Size {
   claim result == block and result < blocks
 
-  if block >= blocks { panic("a log has a sector that's outside the card") }
+  if block >= blocks { panic("a table names a block that's outside the card") }
   block
 }
 

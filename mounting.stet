@@ -96,6 +96,7 @@ fn Layout.find_role<blocks, pages, logs>(
   }
 }
 
+// Makes a block the home of a logical block that has none.
 fn Layout.place_home<blocks, pages, logs>(
   edit self,
   edit findings: Findings<blocks, pages, logs>,
@@ -267,6 +268,7 @@ fn Layout.replay_page<blocks, pages, logs>(edit self, log: Size) fails WrongCard
   }
 }
 
+// Passes over a log's next page, whose sector has a newer copy.
 inline fn Layout.skip_page<blocks, pages, logs>(edit self, log: Size) {
   require log < logs
   proved require @is_consistent(), not @log_blocks[log].is_full()
@@ -276,6 +278,7 @@ inline fn Layout.skip_page<blocks, pages, logs>(edit self, log: Size) {
   proof stays_in_a_log(old self, self, -1)
 }
 
+// Does all that `append` does, for a page that's on the chip already.
 inline fn Layout.keep_page<blocks, pages, logs>(
   edit self,
   log: Size,
