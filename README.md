@@ -132,7 +132,7 @@ Whatever the chip answers:
 - **A refused mount changes nothing,** and the refusal is `WrongChip` exactly when the chip doesn't fit.
 - A page is only programmed or copied to if it and all those after it in its block are known to be erased, because the chip told the mount so, or because the card has erased them since. So **if the chip answered truly, no page is programmed twice or out of order,** wherever the power was cut.
 
-The card that it gives has every property listed for a formatted one, with two differences. Reading back is proved only for **the sectors that have been written since the mount.** And a log's cost is defined from the sectors that the mount found, and those written since. That it finds the right ones, with their latest writes, is only tested.
+The rest of what's listed for a formatted card holds of a mounted one too, on the same conditions, with two differences. Reading back is proved only for **the sectors that have been written since the mount.** And a log's cost is defined from the sectors that the mount found, and those written since. That it finds the right ones, with their latest writes, is only tested.
 
 ### Where the proofs stop
 - They take it that only this mapping uses its blocks, and that it's always used with the chip that it formatted or mounted. They don't cover a driver, or a chip that fails to program or erase. They say nothing of what's in the spare bytes, so they don't show that a write survives a loss of power.
