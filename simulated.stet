@@ -12,6 +12,8 @@ pub data Work { programs: Int = 0, copies: Int = 0, erasures: Int = 0 }
 
 type Block { next_page: Size = 0, erasures: Int = 0 }
 
+// Its sizes are related by a `where`, so that no guard needs the prover of claims. One that did
+// would make `stet add` take minutes.
 pub type SimulatedFlash {
   shape: Geometry,
   pub readonly work: Work = Work {},
@@ -23,8 +25,10 @@ pub type SimulatedFlash {
   // How many more changes it makes before it loses power, or none if no cut is due.
   changes_left: Size? = none,
 }
-  claim @blocks.size == @shape.blocks and @programmed.size == @shape.blocks * @shape.pages_per_block
-  claim @spares.size == @programmed.size and @bytes.size == @programmed.size * @shape.page_size
+  where blocks.size == shape.blocks
+    and programmed.size == shape.blocks * shape.pages_per_block
+    and spares.size == programmed.size
+    and bytes.size == programmed.size * shape.page_size
 
 // Makes a chip on which every page is erased.
 pub fn SimulatedFlash.new(geometry: Geometry) -> SimulatedFlash {
@@ -131,6 +135,8 @@ fn SimulatedFlash.draw_power(edit self) -> Bool {
 
 // Marks a page as programmed, if the rules allow that, and returns its index.
 fn SimulatedFlash.use_page(edit self, address: Address) -> Size {
+  claim result < @programmed.size and (result + 1) * @shape.page_size <= @bytes.size
+
   index = @page_index(address)
   if @programmed[index] { panic("a page was programmed twice between erasures") }
 

@@ -1,12 +1,24 @@
 #!/bin/sh
-# A user's release refuses any guard in the mapping that only the prover of claims can rule out.
-# This finds those in seconds, where slow/release.sh takes minutes.
+# A user's release refuses any guard in the mapping that only the prover of claims can rule out, and
+# one in the simulated chip makes `stet add` take minutes. This finds those in every call, without
+# releasing a program.
 set -eu
 
 cd "$(dirname "$0")/.."
-report=$(stet check -v proved.stet 2>&1)
-left=$(echo "$report" | grep "left to the prover of claims")
+wording="left to the prover of claims"
 
-# The simulated chip may have them, and does. If none is listed, then the wording has changed.
-echo "$left" | grep -q '^simulated\.stet:'
-if echo "$left" | grep -v '^simulated\.stet:'; then exit 1; fi
+# This has such a guard. If it isn't listed, then the wording has changed.
+mkdir -p tmp/guards
+cat > tmp/guards/sample.stet <<END
+must only panic explicitly
+
+pub type Row { items: List<Int> }
+  claim @items.size == 3
+
+pub fn Row.last(self) -> Int { @items[2] }
+END
+sample=$(stet check -v tmp/guards/sample.stet 2>&1)
+echo "$sample" | grep -q "$wording"
+
+report=$(stet check -v proved.stet 2>&1)
+if echo "$report" | grep "$wording"; then exit 1; fi
