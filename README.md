@@ -136,7 +136,7 @@ The rest of what's listed for a formatted card holds of a mounted one too, on th
 
 ### Where the proofs stop
 - They take it that only this mapping uses its blocks, and that it's always used with the chip that it formatted or mounted. They don't cover a driver, or a chip that fails to program or erase. They say nothing of what's in the spare bytes, so they don't show that a write survives a loss of power.
-- Stet proves each size separately. `stet prove` covers all of the above for `Mapping<1024, 64, 8>`, and building your program doesn't repeat it for another size. Releasing it repeats only a part, which can take two minutes.
+- Stet proves each size separately. `stet prove` covers all of the above for `Mapping<1024, 64, 8>`, and building your program doesn't repeat it for another size. Releasing it repeats only a part.
 
 **To prove your own size,** run `./prove_size.sh BLOCKS PAGES LOGS` in this folder, which takes about a minute. It exits with 0 only if every claim is proved. slow/sizes.sh does that for the smallest card, the most pages, the most blocks and three ordinary sizes.
 
@@ -146,6 +146,6 @@ The rest of what's listed for a formatted card holds of a mounted one too, on th
 - Which log takes a scattered write, and which is merged in a tie. Each write's report is compared with a plain version's, up to the largest number of pages and of blocks.
 - That the model and the costs mean what they should. An audit works out reading back, promotion and the cheapest log from the simulated chip's contents, for every sequence of 6 or 7 writes to tiny cards, and for random traffic on small ones. Another test reaches `pages * pages` copies.
 - Which of the two refusals a bad request gets.
-- That a program which imports the package can be released. slow/release.sh tries a small card, and slow/sizes.sh each of its sizes. test/guards.sh quickly looks for the guards that would stop that.
+- That a program which imports the package can be released. test/release.sh tries a small card, and slow/sizes.sh each of its sizes. test/guards.sh quickly looks for the guards that would stop that.
 - That the simulated chip behaves like the model. It also checks the rules of flash on every call, and panics if a caller breaks one. Its four counters keep their overflow guards, which `stet add` reports.
 - The limits on memory. test/memory.sh measures the map and the stack in built code, at sizes that include the most pages and the most blocks, and slow/memory.sh does so at 70 more.

@@ -6,7 +6,7 @@ set -eu
 package="$(dirname "$0")/.."
 
 for size in "1 2 1" "3 255 2" "65533 2 2" "512 32 4" "1024 64 8" "4096 128 16"; do
-  "$package/slow/release.sh" $size
+  "$package/test/release.sh" $size
   "$package/prove_size.sh" $size
 done
 

@@ -1,7 +1,7 @@
 #!/bin/sh
 # Adds the package to a new program, releases that, and runs it. A user's release checks the mapping
 # again at their size, with less help from its claims than `stet prove` has here.
-# `slow/release.sh BLOCKS PAGES LOGS` tries another size. The first run takes about two minutes.
+# `test/release.sh BLOCKS PAGES LOGS` tries another size.
 set -eu
 
 blocks=${1:-4} pages=${2:-4} logs=${3:-2}
