@@ -36,6 +36,21 @@ Report is Shown {
   }
 }
 
+// The most copies that a cleanup may make.
+pub type CopyLimit = Int where it >= 0
+
+// How many logs a cleanup emptied, the work that this took, and how many logs aren't empty yet.
+pub data Cleanup { emptied: Int = 0, copies: Int = 0, erasures: Int = 0, still_in_use: Int = 0 }
+
+Cleanup is Shown {
+  fn text(self) -> Text {
+    emptied = @emptied.with_noun("log", "logs")
+    copies = @copies.with_noun("copy", "copies")
+    erasures = @erasures.with_noun("erasure", "erasures")
+    "emptied {emptied}: {copies}, {erasures}, {@still_in_use} still in use"
+  }
+}
+
 pub type Refusal = no_such_sector(Int) | wrong_size(Size)
 
 Refusal is Shown {
@@ -81,6 +96,11 @@ pub spec fn Mapping.latest_write<blocks, pages, logs>(self, sector: Int) -> Cont
 
 // For claims: whether the chip has always been right about which of its pages are programmed.
 pub spec fn Mapping.chip_is_truthful<blocks, pages, logs>(self) -> Bool { @layout.chip.is_truthful }
+
+// For claims: whether a log has been written to since it was last emptied.
+pub spec fn Mapping.is_in_use<blocks, pages, logs>(self, log: Size) -> Bool {
+  log < logs and not @layout.log_blocks[log].is_empty()
+}
 
 // For claims: how many copies it takes to merge a log, as layout_rules.stet works that out.
 pub spec fn Mapping.copies_to_merge<blocks, pages, logs>(self, log: Size) -> Int {
@@ -300,7 +320,7 @@ pub fn Mapping.write<blocks, pages, logs>(edit self, sector: Int, contents: [u8]
     return if @layout.log_blocks[log].can_be_promoted() { @layout.merge(log) } else { Report {} }
   }
 
-  log = @cheapest_log()
+  log = @cheapest_log() else panic("a write found no room, though every log is empty")
   prove every ordered in 0..logs {
     if @chip_is_truthful()
         and ordered != log
@@ -314,6 +334,25 @@ pub fn Mapping.write<blocks, pages, logs>(edit self, sector: Int, contents: [u8]
   report = @layout.merge(log)
   @layout.append(log, sector, contents)
   report
+}
+
+// Empties logs, the cheapest first, until none is left that the rest of the limit would pay for.
+pub fn Mapping.clean_up<blocks, pages, logs>(edit self, limit: CopyLimit) -> Cleanup uses Flash {
+  var emptied = 0, copies = 0, erasures = 0
+
+  // A merge can make the other logs cheaper, so they're compared again after each.
+  for _ in 0..logs {
+    log = @cheapest_log() else break
+    if @layout.copies_needed(log) > limit - copies { break }
+
+    report = @layout.merge(log)
+    emptied += 1
+    copies += report.copies
+    erasures += report.erasures
+  }
+
+  still_in_use = @layout.log_blocks.count(log => not log.is_empty())
+  Cleanup { emptied, copies, erasures, still_in_use }
 }
 
 fn Mapping.check_request<blocks, pages, logs>(self, sector: Int, size: Size) fails Refusal {
@@ -378,20 +417,25 @@ fn Mapping.log_with_room<blocks, pages, logs>(self, sector: Size) -> Size? {
   shared_log else @layout.log_blocks.find_where(log => log.size == 1)
 }
 
-// Returns the first of the logs that need the fewest copies.
-fn Mapping.cheapest_log<blocks, pages, logs>(self) -> Size {
-  claim result < logs
-  claim every log in 0..logs { @layout.copies_needed(result) <= @layout.copies_needed(log) }
-  claim if @chip_is_truthful() {
-    every log in 0..logs { @copies_to_merge(result) <= @copies_to_merge(log) }
+// Returns the first of the logs in use that need the fewest copies, or none if they're all empty.
+fn Mapping.cheapest_log<blocks, pages, logs>(self) -> Size? {
+  claim if result is some(cheapest) { cheapest < logs }
+  claim if result is some(cheapest) { @is_in_use(cheapest) }
+  claim every log in 0..logs {
+    if @is_in_use(log) {
+      result is some(cheapest)
+        and @layout.copies_needed(cheapest) <= @layout.copies_needed(log)
+        and if @chip_is_truthful() { @copies_to_merge(cheapest) <= @copies_to_merge(log) }
+    }
   }
 
-  var cheapest: Size = 0, fewest = @layout.copies_needed(0)
-  for log in 1..logs {
-    invariant cheapest < log and fewest == @layout.copies_needed(cheapest)
+  var cheapest: Size? = none, fewest = 0
+  for log in 0..logs {
+    invariant if cheapest is some(found) { found < log and fewest == @layout.copies_needed(found) }
 
+    if @layout.log_blocks[log].is_empty() { continue }
     copies = @layout.copies_needed(log)
-    if copies < fewest { (cheapest, fewest) = (log, copies) }
+    if cheapest is none or copies < fewest { (cheapest, fewest) = (log, copies) }
   }
 
   cheapest

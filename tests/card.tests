@@ -1,7 +1,7 @@
 // A mapping on a simulated chip, for tests. Each write stores a number that no other write does.
 
 import ../flash { Flash, Geometry }
-import ../hybridflash { Mapping, Report }
+import ../hybridflash { Cleanup, Mapping, Report }
 import ../simulated { SimulatedFlash, Work }
 
 pub const sector_size = 4
@@ -79,6 +79,20 @@ pub fn Card.write<blocks, pages, logs>(edit self, sector: Int) -> Report {
   report = with Flash = edit @chip { @mapping.write(sector, number.le_bytes()) }
   expect @chip.work == Work {
     programs: before.programs + 1,
+    copies: before.copies + report.copies,
+    erasures: before.erasures + report.erasures,
+  }
+
+  report
+}
+
+// Cleans up, and expects the report to match the chip's work, and every sector to read back.
+pub fn Card.clean_up<blocks, pages, logs>(edit self, limit: Int) -> Cleanup {
+  before = @chip.work
+  report = with Flash = edit @chip { @mapping.clean_up(limit) }
+  expect report.copies <= limit and @reads_back()
+  expect @chip.work == Work {
+    programs: before.programs,
     copies: before.copies + report.copies,
     erasures: before.erasures + report.erasures,
   }
