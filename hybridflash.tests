@@ -94,6 +94,35 @@ fn audit<blocks, pages, logs>(edit card: Card<blocks, pages, logs>, traffic: [In
   }
 }
 
+// Audits a cleanup, which has to stop for want of copies and for nothing else.
+fn audit_cleanup<blocks, pages, logs>(edit card: Card<blocks, pages, logs>, limit: Int) {
+  var before = List<Sighting>()
+  for log in 0..logs { before.push(inspect(edit card, log)) }
+
+  report = card.clean_up(limit)
+  var emptied = 0, still_in_use = 0
+  for log, was in before {
+    now = inspect(edit card, log)
+    if now.sectors.is_empty() and not was.sectors.is_empty() {
+      emptied += 1
+    } else {
+      expect now.home == was.home and now.wear == was.wear and now.sectors == was.sectors
+    }
+
+    if not now.sectors.is_empty() {
+      still_in_use += 1
+      expect now.fewest_copies > limit - report.copies
+    }
+  }
+
+  expect report.emptied == emptied and report.still_in_use == still_in_use
+  if emptied == 0 { expect report.copies == 0 and report.erasures == 0 }
+  if emptied == 1 {
+    expect report.copies
+      == before.filter(log => log.sectors.size > 0).map(log => log.fewest_copies).min()
+  }
+}
+
 fn audit_every_sequence<blocks, pages, logs>(setup: [Int], length: Int) {
   sectors = blocks * pages
   for code in 0..sectors.pow(length) {
@@ -117,6 +146,29 @@ test "mixed traffic passes the audit" (seed: Int) {
   var few_logs = Card<9, 4, 2>.new(), many_logs = Card<6, 5, 5>.new()
   audit(edit few_logs, mixed_traffic(seed, 9, 4, 200))
   audit(edit many_logs, mixed_traffic(seed, 6, 5, 200))
+}
+
+test "every cleanup after every 5 writes to a card that's blank, full, or has gaps" {
+  set_time_limit(120s)
+  setup: List<Int> = each([], [0, 1, 2, 3, 4, 5], [2, 3, 5])
+  for code in 0..6.pow(5) {
+    steps = List.filled_by(5, step => code / 6.pow(step) % 6)
+    for limit in 0..=6 {
+      var card = Card<2, 3, 2>.new()
+      for sector in setup + steps { _ = card.write(sector) }
+      audit_cleanup(edit card, limit)
+      card.restart()
+      expect card.reads_back()
+    }
+  }
+}
+
+test "mixed traffic passes the audit between cleanups" (seed: Int) {
+  var card = Card<6, 4, 3>.new(), rng = random.new(seed)
+  for batch in mixed_traffic(seed, 6, 4, 300).chunks(10) {
+    audit(edit card, batch)
+    audit_cleanup(edit card, rng.below(20))
+  }
 }
 
 // Each step writes a sector. One of them is cut, after each number of its changes in turn.

@@ -49,6 +49,40 @@ test "a card of the most blocks works at its far end" {
   expect compare<65_533, 2, 2>(far_end, 1000).has(:gathered)
 }
 
+// Cleans up now and then, with limits that are often too low. A second card is mounted again before
+// and after each cleanup. Returns how many cleanups emptied some logs, but not all.
+fn compare_with_cleanups<blocks, pages, logs>(seed: Int, count: Size) -> Int {
+  var card = Card<blocks, pages, logs>.new(), stopped = Card<blocks, pages, logs>.new()
+  var plain = Plain(pages, logs), rng = random.new(seed), partial = 0
+  for sector in mixed_traffic(seed, blocks, pages, count) {
+    report = card.write(sector)
+    expect report == plain.write(sector) and report == stopped.write(sector)
+    if rng.below(pages * logs) > 0 { continue }
+
+    limit = rng.below(1 + rng.below(2 * blocks * pages))
+    stopped.restart()
+    cleanup = card.clean_up(limit)
+    expect cleanup == plain.clean_up(limit) and cleanup == stopped.clean_up(limit)
+    stopped.restart()
+    expect stopped.reads_back()
+    partial += Int(cleanup.emptied > 0 and cleanup.still_in_use > 0)
+  }
+
+  partial
+}
+
+test "cleanups of small cards agree with the plain version" (seed: Int) {
+  _ = compare_with_cleanups<1, 2, 1>(seed, 60)
+  _ = compare_with_cleanups<3, 3, 1>(seed, 200)
+  _ = compare_with_cleanups<2, 4, 5>(seed, 200)
+  _ = compare_with_cleanups<9, 4, 3>(seed, 400)
+}
+
+test "cleanups of larger cards agree, even if they stop part of the way" {
+  expect compare_with_cleanups<40, 8, 4>(each(0..4), 4000) > 0
+  _ = compare_with_cleanups<3, 255, 2>(1, 3000)
+}
+
 // Cuts half of the writes, and some of the mounts after them. Returns the kinds of merge that
 // mounts finished.
 fn compare_with_cuts<blocks, pages, logs>(seed: Int, count: Size) -> Set<Merge> {

@@ -106,6 +106,8 @@ test "a chip that lies can't make a mount panic, or the card that it gives" (see
             expect mapping.write(other, buffer).copies <= 16
             mapping.read(other, edit buffer)
           }
+
+          expect mapping.clean_up(2 * 4 * 4).still_in_use == 0
         } catch WrongCard(_) {}
       }
     }

@@ -1,7 +1,7 @@
 // A slow, plain version of the mapping, written from SPEC.md and NOTES.md. It has no chip, and
 // keeps no counts or flags: it works out each answer from a list of the writes in each log.
 
-import ../hybridflash { Report }
+import ../hybridflash { Cleanup, Report }
 
 type Page { sector: Int, is_latest: Bool = true }
 
@@ -30,6 +30,18 @@ pub fn Plain.write(edit self, sector: Int) -> Report {
   @logs[chosen].push(Page { sector })
   @written.add(sector)
   if @report_for(@logs[chosen]).merge == :promoted { @merge(chosen) } else { report }
+}
+
+pub fn Plain.clean_up(edit self, limit: Int) -> Cleanup {
+  var total = Cleanup {}
+  while @logs.any(log => not log.is_empty() and total.copies + @report_for(log).copies <= limit) {
+    report = @merge(@cheapest_log())
+    total.emptied += 1
+    total.copies += report.copies
+    total.erasures += report.erasures
+  }
+
+  Cleanup { ..total, still_in_use: @logs.count(log => not log.is_empty()) }
 }
 
 // A write that's cut after some changes, and the mount after it. Returns the mount's report.
@@ -73,7 +85,7 @@ fn left_of(work: Report, changes: Int) -> Report {
 }
 
 fn Plain.cheapest_log(self) -> Size {
-  @logs.find_min_by(log => @report_for(log).copies) else panic("there's a log")
+  @logs.find_min_by(log => (log.is_empty(), @report_for(log).copies)) else panic("there's a log")
 }
 
 fn Plain.other_log(self, sector: Int) -> Size? {
