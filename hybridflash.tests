@@ -204,3 +204,22 @@ test "mixed traffic passes the audit between cuts" (seed: Int) {
     audit(edit card, batch[1..])
   }
 }
+
+test "every cut in the cleanup after every 5 writes to a card that's full, or has gaps" {
+  set_time_limit(120s)
+  setup: List<Int> = each([0, 1, 2, 3, 4, 5], [1, 3, 5])
+  for code in 0..6.pow(5) {
+    steps = List.filled_by(5, step => code / 6.pow(step) % 6)
+    for changes in 1..=10 {
+      var card = Card<2, 3, 2>.new()
+      for sector in setup + steps { _ = card.write(sector) }
+
+      was_whole = card.cut_clean_up(6, changes)
+      _ = card.mount()
+      expect card.reads_back()
+      audit(edit card, steps[..2])
+      audit_cleanup(edit card, 6)
+      if was_whole { break }
+    }
+  }
+}

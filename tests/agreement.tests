@@ -121,3 +121,34 @@ test "mounts of larger cards finish every kind of merge" {
   expect compare_with_cuts<12, 6, 4>(each(0..4), 8000).size == Merge.all.size
   _ = compare_with_cuts<3, 255, 2>(1, 500)
 }
+
+// Cuts a cleanup now and then. Returns the kinds of merge that mounts finished.
+fn compare_with_cut_cleanups<blocks, pages, logs>(seed: Int, count: Size) -> Set<Merge> {
+  var card = Card<blocks, pages, logs>.new(), plain = Plain(pages, logs), merges = Set<Merge>()
+  var rng = random.new(seed)
+  for sector in mixed_traffic(seed, blocks, pages, count) {
+    expect card.write(sector) == plain.write(sector)
+    if rng.below(pages * logs) > 0 { continue }
+
+    limit = rng.below(2 * blocks * pages)
+    changes = rng.below(1 + limit + logs)
+    _ = card.cut_clean_up(limit, changes)
+    repair = card.mount()
+    expect repair == plain.cut_clean_up(limit, changes) and card.reads_back()
+    if repair.merge is some(merge) { merges.add(merge) }
+  }
+
+  merges
+}
+
+test "small cards agree with the plain version, wherever a cleanup is cut" (seed: Int) {
+  _ = compare_with_cut_cleanups<1, 2, 1>(seed, 60)
+  _ = compare_with_cut_cleanups<3, 3, 1>(seed, 200)
+  _ = compare_with_cut_cleanups<2, 4, 5>(seed, 200)
+  _ = compare_with_cut_cleanups<9, 4, 3>(seed, 400)
+}
+
+test "mounts of a larger card finish both kinds of merge that a cleanup makes" {
+  merges = compare_with_cut_cleanups<12, 6, 4>(each(0..4), 8000)
+  expect merges == Set.of([Merge.completed, Merge.gathered])
+}

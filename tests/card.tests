@@ -69,6 +69,13 @@ pub fn Card.cut_write<blocks, pages, logs>(edit self, sector: Int, changes: Size
   changes > report.copies + report.erasures
 }
 
+// Starts a cleanup, and cuts the power after some changes. Returns true if it made them all.
+pub fn Card.cut_clean_up<blocks, pages, logs>(edit self, limit: Int, changes: Size) -> Bool {
+  @chip.cut_power_after(changes)
+  report = with Flash = edit @chip { @mapping.clean_up(limit) }
+  changes >= report.copies + report.erasures
+}
+
 // Writes a sector, and expects the report to match the work that the chip really did.
 pub fn Card.write<blocks, pages, logs>(edit self, sector: Int) -> Report {
   number = u32(@history.size)

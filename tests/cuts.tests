@@ -3,7 +3,7 @@
 
 import random
 import ../flash { Address, Flash }
-import ../hybridflash { Mapping, Report, WrongCard }
+import ../hybridflash { Cleanup, Mapping, Report, WrongCard }
 import ./card { Card, erased, full_card }
 import ./traffic { mixed_traffic }
 
@@ -77,6 +77,22 @@ test "a cut before a promotion's erasure" {
 
   card.absorb([4, 5, 6])
   expect card.write(7) == promoted
+}
+
+test "a cleanup that's cut anywhere can be taken up again" {
+  var card = full_card()
+  card.absorb([1, 5, 9, 13])
+  changes = each(0..=21)
+  expect card.cut_clean_up(16, changes) == (changes == 21)
+
+  repair = card.mount()
+  expect card.reads_back()
+  report = card.clean_up(16)
+  expect report.still_in_use == 0
+  if changes == 7 {
+    expect repair == Report { merge: :gathered, copies: 2, erasures: 1 }
+    expect report == Cleanup { emptied: 1, copies: 8, erasures: 3 }
+  }
 }
 
 test "a mount that's refused leaves an unfinished merge alone" {

@@ -34,7 +34,7 @@ pub fn Plain.write(edit self, sector: Int) -> Report {
 
 pub fn Plain.clean_up(edit self, limit: Int) -> Cleanup {
   var total = Cleanup {}
-  while @logs.any(log => not log.is_empty() and total.copies + @report_for(log).copies <= limit) {
+  while @can_afford_a_merge(limit - total.copies) {
     report = @merge(@cheapest_log())
     total.emptied += 1
     total.copies += report.copies
@@ -58,6 +58,27 @@ pub fn Plain.cut_write(edit self, sector: Int, changes: Int) -> Report {
     return if is_whole { Report {} } else { report }
   }
 
+  @cut_merge(changes)
+}
+
+// A cleanup that's cut after some changes, and the mount after it. Returns the mount's report.
+pub fn Plain.cut_clean_up(edit self, limit: Int, changes: Int) -> Report {
+  var copies_left = limit, changes_left = changes
+  while changes_left > 0 and @can_afford_a_merge(copies_left) {
+    report = @report_for(@logs[@cheapest_log()])
+    if changes_left < report.copies + report.erasures { return @cut_merge(changes_left) }
+
+    _ = @merge(@cheapest_log())
+    copies_left -= report.copies
+    changes_left -= report.copies + report.erasures
+  }
+
+  Report {}
+}
+
+// A merge of the cheapest log that's cut after at least one change. Returns the mount's report.
+fn Plain.cut_merge(edit self, changes: Int) -> Report {
+  report = @report_for(@logs[@cheapest_log()])
   if changes == report.copies + report.erasures or report.merge == :completed {
     _ = @merge(@cheapest_log())
     return left_of(report, changes)
@@ -82,6 +103,10 @@ pub fn Plain.cut_write(edit self, sector: Int, changes: Int) -> Report {
 // What's left of some work after its first changes.
 fn left_of(work: Report, changes: Int) -> Report {
   if changes > work.copies { Report {} } else { Report { ..work, copies: work.copies - changes } }
+}
+
+fn Plain.can_afford_a_merge(self, copies: Int) -> Bool {
+  @logs.any(log => not log.is_empty() and @report_for(log).copies <= copies)
 }
 
 fn Plain.cheapest_log(self) -> Size {
