@@ -341,7 +341,9 @@ pub fn Mapping.clean_up<blocks, pages, logs>(edit self, limit: CopyLimit) -> Cle
   var emptied = 0, copies = 0, erasures = 0
 
   // A merge can make the other logs cheaper, so they're compared again after each.
-  for _ in 0..logs {
+  for round in 0..logs {
+    invariant 0 <= copies <= round * pages * pages and 0 <= erasures <= round * (pages + 1)
+
     log = @cheapest_log() else break
     if @layout.copies_needed(log) > limit - copies { break }
 

@@ -283,7 +283,7 @@ pub fn Layout.merge<blocks, pages, logs>(edit self, log: Size) -> Report {
   claim @is_valid() and @has_emptied(log, old self)
   claim Flash.copy_page.calls.size == result.copies and Flash.erase.calls.size == result.erasures
   claim if result.merge == :promoted { result.copies == 0 and result.erasures == 1 }
-  claim result.copies <= pages * pages
+  claim 0 <= result.copies <= pages * pages and 0 <= result.erasures <= pages + 1
   claim @has_same_writes(old self)
   claim if @chip.is_truthful { result.copies == (old self).copies_to_merge(log) }
   claim (result.merge == :gathered) == ((old @log_blocks)[log].ordered_block() is none)
@@ -326,7 +326,8 @@ fn Layout.gather<blocks, pages, logs>(edit self, log: Size) -> Report {
   proved require @is_valid()
   claim @is_valid() and @has_emptied(log, old self) and @has_same_writes(old self)
   claim Flash.copy_page.calls.size == result.copies and Flash.erase.calls.size == result.erasures
-  claim result.merge == :gathered and result.copies <= pages * pages
+  claim result.merge == :gathered
+  claim 0 <= result.copies <= pages * pages and 0 <= result.erasures <= pages + 1
   claim if @chip.is_truthful { result.copies == copies_to_gather(@latest, before, pages) }
 
   var copies = 0, moved = 0
@@ -424,6 +425,7 @@ fn Layout.move_block<blocks, pages, logs>(
 
   claim Flash.copy_page.calls.size == result and Flash.erase.calls.size == 1
   claim 0 <= result <= pages - first_missing
+  claim result <= pages  // A user's release can't get this from the claim above.
   claim questions() <= pages
 
   newer = @take_from_logs(block)
@@ -509,6 +511,7 @@ fn copy_pages<blocks, pages>(
   }
 
   claim Flash.copy_page.calls.size == result and 0 <= result <= pages - first
+  claim result <= pages
   claim questions() <= pages
 
   var copies: u8 = 0

@@ -1,7 +1,7 @@
 // This file is only here for its proofs. The package's users can't import it.
 
 import ./flash { Flash }
-import ./hybridflash { Mapping, Report }
+import ./hybridflash { CopyLimit, Mapping, Report }
 import ./simulated { SimulatedFlash }
 
 // Stet proves each size separately. prove_size.sh rewrites these lines in a copy of this file.
@@ -28,6 +28,12 @@ pub fn mount_without_a_heap(edit chip: SimulatedFlash, edit repair: Report) -> C
   with Flash = edit chip { Card.mount(edit repair) }
 }
 
+pub fn clean_up_without_a_heap(edit card: Card, edit chip: SimulatedFlash, limit: CopyLimit) {
+  claim never allocates
+
+  with Flash = edit chip { _ = card.clean_up(limit) }
+}
+
 // The mapping never panics. That's claimed here for the same reason: a chip's driver may. Each call
 // has a function to itself, since after another it would only be proved for what that one accepts.
 pub fn format_never_panics() -> Card uses Flash {
@@ -52,6 +58,12 @@ pub fn write_never_panics(edit card: Card, sector: Int, contents: [u8]) uses Fla
   claim never panics
 
   _ = card.write(sector, contents)
+}
+
+pub fn clean_up_never_panics(edit card: Card, limit: CopyLimit) uses Flash {
+  claim never panics
+
+  _ = card.clean_up(limit)
 }
 
 // Rewriting a block in order ends in a promotion, whatever the logs hold. Only the first write may

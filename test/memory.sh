@@ -10,7 +10,7 @@ mkdir -p tmp/memory
 measure() {
   blocks=$1 pages=$2 logs=$3
   cat > tmp/memory/card.stet <<END
-import ../../hybridflash { Mapping, Refusal, Report, WrongCard, WrongChip }
+import ../../hybridflash { Cleanup, CopyLimit, Mapping, Refusal, Report, WrongCard, WrongChip }
 
 pub type Card { mapping: Mapping<$blocks, $pages, $logs> }
 
@@ -29,6 +29,8 @@ export fn Card.write(edit self, sector: Int, contents: [u8]) -> Report fails Ref
 export fn Card.read(self, sector: Int, edit buffer: [u8]) fails Refusal {
   @mapping.read(sector, edit buffer)
 }
+
+export fn Card.clean_up(edit self, limit: CopyLimit) -> Cleanup { @mapping.clean_up(limit) }
 END
   stet build tmp/memory/card.stet --lib c -o tmp/memory/c
 
@@ -41,7 +43,7 @@ END
   frames() {
     sed -n -E "s/^.. Card.($1) .* frames take about ([0-9]+) bytes.*/\2/p" $header | sort -n | tail -1
   }
-  deepest=$(frames '[a-z]+') others=$(frames 'format|read|write') mount=$(frames mount)
+  deepest=$(frames '[a-z_]+') others=$(frames 'format|read|write|clean_up') mount=$(frames mount)
   use_stack=$((stack - ${deepest:?} + ${others:?}))
   mount_stack=$((stack - deepest + ${mount:?}))
 

@@ -41,13 +41,19 @@ fn main() {
 
   chip.restore_power()
   with Flash = edit chip {
-    card = Mapping<$blocks, $pages, $logs>.mount(edit repair)
+    var card = Mapping<$blocks, $pages, $logs>.mount(edit repair)
     card.read(0, edit buffer)
     Console.print("{repair}; {Char(buffer[0])}")
+
+    for sector in 0..$((pages - 1)) { _ = card.write(sector, ['d']) }
+    cleanup = card.clean_up(1)
+    card.read(0, edit buffer)
+    Console.print("{cleanup}; {Char(buffer[0])}")
   }
 }
 END
 
 stet release
 [ "$(out/main)" = "promoted a log: 0 copies, 1 erasure; b
-promoted a log: 0 copies, 1 erasure; c" ]
+promoted a log: 0 copies, 1 erasure; c
+emptied 1 log: 1 copy, 1 erasure, 0 still in use; d" ]
