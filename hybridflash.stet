@@ -17,7 +17,7 @@ must only panic explicitly
 
 import ./chip { Chip, Contents, is_reading_of, questions }
 import ./flash { Flash }
-import ./layout { Layout, completing_is_cheaper, one_ordered_log_each }
+import ./layout { Layout, cheapest_spoils_no_order, one_log_fewer, one_ordered_log_each }
 
 // How a log was merged.
 // - promoted: it had a whole block in order, and became that block's home.
@@ -102,6 +102,9 @@ pub spec fn Mapping.is_in_use<blocks, pages, logs>(self, log: Size) -> Bool {
   log < logs and not @layout.log_blocks[log].is_empty()
 }
 
+// For claims: how many logs aren't empty.
+pub spec fn Mapping.logs_in_use<blocks, pages, logs>(self) -> Int { @layout.logs_in_use() }
+
 // For claims: how many copies it takes to merge a log, as layout_rules.stet works that out.
 pub spec fn Mapping.copies_to_merge<blocks, pages, logs>(self, log: Size) -> Int {
   require log < logs
@@ -112,6 +115,17 @@ pub spec fn Mapping.copies_to_merge<blocks, pages, logs>(self, log: Size) -> Int
 // For claims: whether a log holds a block's first `count` sectors in order, and nothing else.
 pub spec fn Mapping.has_run<blocks, pages, logs>(self, log: Size, block: Int, count: Int) -> Bool {
   log < logs and @layout.log_blocks[log].is_run_of(block, count)
+}
+
+// For claims: whether each log that was in order still is, unless it's now empty.
+pub spec fn Mapping.keeps_runs_of<blocks, pages, logs>(
+  self,
+  before: Mapping<blocks, pages, logs>,
+) -> Bool {
+  every log in 0..logs {
+    was = before.layout.log_blocks[log]
+    if @is_in_use(log) and was.ordered_block() is some(block) { @has_run(log, block, was.size) }
+  }
 }
 
 // For claims: whether a sector is the first of its block, has been written, and is at home.
@@ -321,16 +335,7 @@ pub fn Mapping.write<blocks, pages, logs>(edit self, sector: Int, contents: [u8]
   }
 
   log = @cheapest_log() else panic("a write found no room, though every log is empty")
-  prove every ordered in 0..logs {
-    if @chip_is_truthful()
-        and ordered != log
-        and @layout.log_blocks[ordered].ordered_block() is some(block) {
-      not @layout.log_blocks[log].has_block_before(block, pages)
-    }
-  } by {
-    completing_is_cheaper(@layout, ordered, log)
-  }
-
+  proof cheapest_spoils_no_order(@layout, log)
   report = @layout.merge(log)
   @layout.append(log, sector, contents)
   report
@@ -338,16 +343,72 @@ pub fn Mapping.write<blocks, pages, logs>(edit self, sector: Int, contents: [u8]
 
 // Empties logs, the cheapest first, until none is left that the rest of the limit would pay for.
 pub fn Mapping.clean_up<blocks, pages, logs>(edit self, limit: CopyLimit) -> Cleanup uses Flash {
+  // Each sector keeps its latest write, which is what `read` gives.
+  claim every sector in 0..blocks * pages {
+    @latest_write(sector) == (old self).latest_write(sector)
+  }
+
+  claim if @chip_is_truthful() { (old self).chip_is_truthful() }
+
+  // It keeps to its limit, and stops only when what's left of that won't pay for any log.
+  claim if @chip_is_truthful() { result.copies <= limit }
+  claim if @chip_is_truthful() {
+    every log in 0..logs {
+      if @is_in_use(log) { @copies_to_merge(log) > limit - result.copies }
+    }
+  }
+
+  claim if limit >= logs * pages * pages { result.still_in_use == 0 }
+
+  // The report has all that the chip was asked to do, and all that became of the logs.
+  claim Flash.copy_page.calls.size == result.copies and Flash.erase.calls.size == result.erasures
+  claim Layout.merge.calls.size == result.emptied
+  claim result.still_in_use == @logs_in_use()
+  claim result.emptied == (old self).logs_in_use() - @logs_in_use()
+  claim if result.emptied == 0 {
+    identical(self, old self) and result.copies + result.erasures == 0
+  }
+
+  // It only changes the chip by whole merges, each of the cheapest log in use.
+  claim never uses Flash except [Layout.merge]
+  claim never uses Flash except [Chip.is_programmed, Chip.copy_page, Chip.erase]
+  claim before Layout<blocks, pages, logs>.merge(layout, merged) {
+    not layout.log_blocks[merged].is_empty() and every log in 0..logs {
+      if layout.chip.is_truthful and not layout.log_blocks[log].is_empty() {
+        layout.copies_to_merge(merged) <= layout.copies_to_merge(log)
+      }
+    }
+  }
+
+  // A log that's in order is never gathered, and if it isn't completed, its rewrite can go on.
+  claim before Layout<blocks, pages, logs>.merge(layout, merged) {
+    if layout.chip.is_truthful and (old @layout).log_blocks[merged].ordered_block() is some(block) {
+      layout.log_blocks[merged].ordered_block() == block
+    }
+  }
+
+  claim if @chip_is_truthful() { @keeps_runs_of(old self) }
+  claim terminates
+
   var emptied = 0, copies = 0, erasures = 0
 
   // A merge can make the other logs cheaper, so they're compared again after each.
   for round in 0..logs {
     invariant 0 <= copies <= round * pages * pages and 0 <= erasures <= round * (pages + 1)
+    invariant Flash.copy_page.calls.size == copies and Flash.erase.calls.size == erasures
+    invariant emptied == round and Layout.merge.calls.size == emptied
+    invariant emptied == (old self).logs_in_use() - @logs_in_use()
+    invariant if emptied == 0 { identical(self, old self) }
+    invariant @layout.has_same_writes(old @layout)
+    invariant if @chip_is_truthful() { copies <= limit and @keeps_runs_of(old self) }
 
     log = @cheapest_log() else break
     if @layout.copies_needed(log) > limit - copies { break }
 
+    proof cheapest_spoils_no_order(@layout, log)
+    spec before = @layout
     report = @layout.merge(log)
+    proof one_log_fewer(before, @layout, log)
     emptied += 1
     copies += report.copies
     erasures += report.erasures

@@ -251,6 +251,7 @@ pub fn Layout.copies_needed<blocks, pages, logs>(self, log: Size) -> Int {
   require log < logs
   proved require @is_valid()
   claim if @chip.is_truthful { result == @copies_to_merge(log) }
+  claim result <= pages * pages
 
   log_block = @log_blocks[log]
   if log_block.ordered_block() is some(block) {

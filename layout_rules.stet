@@ -155,6 +155,10 @@ spec fn copies_to_gather<blocks, pages>(
   })
 }
 
+pub spec fn Layout.logs_in_use<blocks, pages, logs>(self) -> Int {
+  @log_blocks.count(log => not log.is_empty())
+}
+
 // What was last written to a sector, or none if nothing has been.
 pub spec fn Layout.latest_write<blocks, pages, logs>(self, sector: Int) -> Contents {
   if 0 <= sector < blocks * pages { @latest[sector / pages][sector % pages] } else { none }
@@ -468,6 +472,15 @@ proof fn nothing_past_extent<blocks, pages, logs>(
   }
 }
 
+pub proof fn one_log_fewer<blocks, pages, logs>(
+  before: Layout<blocks, pages, logs>,
+  after: Layout<blocks, pages, logs>,
+  log: Size,
+) {
+  require log < logs, not before.log_blocks[log].is_empty(), after.has_emptied(log, before)
+  claim after.logs_in_use() == before.logs_in_use() - 1
+}
+
 // Two logs can't both have a block's first sector.
 pub proof fn one_ordered_log_each<blocks, pages, logs>(layout: Layout<blocks, pages, logs>) {
   require layout.is_valid()
@@ -480,8 +493,31 @@ pub proof fn one_ordered_log_each<blocks, pages, logs>(layout: Layout<blocks, pa
   }
 }
 
+// Merging the cheapest log in use moves no block that has an ordered log elsewhere.
+pub proof fn cheapest_spoils_no_order<blocks, pages, logs>(
+  layout: Layout<blocks, pages, logs>,
+  cheapest: Size,
+) {
+  require layout.is_valid(), cheapest < logs
+  require every log in 0..logs {
+    if layout.chip.is_truthful and not layout.log_blocks[log].is_empty() {
+      layout.copies_to_merge(cheapest) <= layout.copies_to_merge(log)
+    }
+  }
+
+  claim every ordered in 0..logs {
+    if layout.chip.is_truthful
+        and ordered != cheapest
+        and layout.log_blocks[ordered].ordered_block() is some(block) {
+      not layout.log_blocks[cheapest].has_block_before(block, pages)
+    }
+  } by {
+    completing_is_cheaper(layout, ordered, cheapest)
+  }
+}
+
 // Completing a block's ordered log is cheaper than any other merge that would move that block.
-pub proof fn completing_is_cheaper<blocks, pages, logs>(
+proof fn completing_is_cheaper<blocks, pages, logs>(
   layout: Layout<blocks, pages, logs>,
   ordered: Size,
   other: Size,
