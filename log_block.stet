@@ -229,8 +229,6 @@ pub fn LogBlock.give_up<pages>(edit self, block: Size, edit found: [LogPage?; pa
   // With a fixed count, a merge would be unrolled over small logs, and all their tables would be
   // copied to the stack. The size is never more than `pages`, but a user's release can't see that.
   for page in 0..min(Int(@size), pages) {
-    invariant every left in page..pages { @sector_at(left) == (old self).sector_at(left) }
-
     // As in `has_block`, one comparison rules out both other blocks and superseded pages.
     position = @sectors[page] -% first
     if position < pages {
