@@ -32,11 +32,16 @@ fn main() {
 
   chip.restore_power()
   with Flash = edit chip {
-    card = Mapping<1024, 64, 8>.mount(edit repair)
+    var card = Mapping<1024, 64, 8>.mount(edit repair)
     Console.print("{repair}")  // promoted a log: 0 copies, 1 erasure
 
     card.read(5, edit buffer)
     Console.print("{Char(buffer[0])}")  // c
+
+    // This overwrite goes to a log. The host then falls idle, so there's time for 100 copies.
+    _ = card.write(5, ['d'; 512])
+    cleanup = card.clean_up(100)
+    Console.print("{cleanup}")  // emptied 1 log: 64 copies, 2 erasures, 0 still in use
   }
 }
 ```
@@ -47,9 +52,10 @@ fn main() {
 | `Mapping<blocks, pages, logs>.mount(edit repair)` | Returns the card that those blocks hold, or a blank one if they're all erased. `repair` gets a `Report` of any merge that it had to finish. It fails with `WrongChip` as `format` does, and with `WrongCard` if a page was written with other sizes, or by something else. |
 | `write(sector, contents)` | Stores a sector, and returns a `Report` with the `merge`, `copies` and `erasures` that this caused. |
 | `read(sector, edit buffer)` | Gives the sector's latest write, or bytes of 0xff if it has had none. |
+| `clean_up(limit)` | Empties logs, with at most `limit` copies. It returns a `Cleanup` with how many logs it `emptied`, its `copies` and `erasures`, and how many logs are `still_in_use`. |
 | `sector_count()`, `sector_size` | The card's size. A sector is one page of the chip. |
 
-`read` and `write` fail with `:no_such_sector` or `:wrong_size`. A block can have 2 to 255 pages, and a mapping can use up to 65,536 blocks, or else `format` and `mount` panic. Always use a mapping with the chip that it formatted or mounted, and drop it before you mount or format that chip again.
+`read` and `write` fail with `:no_such_sector` or `:wrong_size`. A block can have 2 to 255 pages, and a mapping can use up to 65,536 blocks, or else `format` and `mount` panic. A limit is a `CopyLimit`, which is any Int from 0 up, so passing a negative one panics too. Always use a mapping with the chip that it formatted or mounted, and drop it before you mount or format that chip again.
 
 demo/main.stet takes a small card through each kind of merge: `stet build demo/main.stet -o tmp/demo && tmp/demo`.
 
@@ -60,6 +66,7 @@ A *change* is one program, copy or erasure. The power may fail between any two, 
 |-|-|
 | between calls | The chip is unchanged, and every later read and report is what it would have been without the stop. |
 | during a write | That sector has its old or its new contents, and keeps them. Every other has its latest write. If a merge was moving a block, the mount finishes that, with fewer than `pages` copies and one erasure. |
+| during a cleanup | Every sector has its latest write. The mount finishes any block that was being moved, as above, and the next cleanup can do the rest. |
 | during a mount | The next mount carries on from there. |
 | during a format | The card works, with any contents, or else it's refused with `WrongCard`. Formatting again always works. |
 
@@ -95,7 +102,14 @@ So the worst write costs `pages * pages` copies. These are the averages for a wr
 | Anywhere in 8 blocks | 1.46 | 0.039 | 160 ns |
 | Anywhere on the card | 44.56 | 0.720 | 210 ns |
 
-**A used card can do far worse.** Logs full of scattered sectors are never the cheapest, so they stay, and later writes share what's left. After just 1,000 writes anywhere on the card, the 100 hot sectors cost about 17 copies for each write, and the 20 first sectors about 63. Wear isn't leveled either, so a hot sector's erasures fall on two or three blocks.
+**A used card can do far worse.** Logs full of scattered sectors are never the cheapest, so they stay until you clean up, and later writes share what's left. After just 1,000 writes anywhere on the card, the 100 hot sectors cost about 17 copies for each write, and the 20 first sectors about 63. Wear isn't leveled either, so a hot sector's erasures fall on two or three blocks.
+
+## Cleaning up
+Call `clean_up(limit)` when the host is idle, with the number of copies that there's time for. It merges the cheapest log that's in use, as in the table of merges, and repeats that until they're all empty, or each needs more copies than remain of the limit. A log is merged wholly or not at all. Erasures don't count toward the limit, so even a limit of 0 can empty a log.
+
+**A limit of `logs * pages * pages` is always enough** to empty every log. That's 32,768 for `Mapping<1024, 64, 8>`. One log can need `pages * pages` copies, so with a lower limit than that, it may stay however often you clean up.
+
+**Cleaning up in the middle of a rewrite costs that rewrite its promotion.** Its ordered log is completed like any other, and is often the cheapest. The rest of the block then goes to a shared log, which has to be gathered later.
 
 ## Memory
 | | At most, in bytes | For `Mapping<1024, 64, 8>` |
@@ -107,23 +121,26 @@ So the worst write costs `pages * pages` copies. These are the averages for a wr
 A card needs its map and the larger of the two stacks. If a block has 8 or 16 pages, the compiler may pad the map by up to `8 * pages` bytes more. The stack is for x86-64, and leaves out the chip's driver. These limits come from measuring, so **measure your own size** with `test/memory.sh BLOCKS PAGES LOGS`.
 
 ## What's proved
-These hold of a formatted card after any sequence of calls. The claims are on `format`, `mount`, `read` and `write` in hybridflash.stet, and in proved.stet.
+These hold of a formatted card after any sequence of calls. The claims are on `format`, `mount`, `read`, `write` and `clean_up` in hybridflash.stet, and in proved.stet.
 
 Whatever the chip answers:
 - **No page is programmed twice between erasures,** or after a later page of its block. Nothing outside the formatted blocks is touched.
-- **The mapping never panics,** and its reads and writes end, as long as the chip's driver does the same.
+- **The mapping never panics,** and its reads, writes and cleanups end, as long as the chip's driver does the same.
 - **A log that's filled in perfect order is promoted** by the write that fills it, with no copies and one erasure. While it's in order, each next sector of its block goes to that log, and causes no merge.
-- No log is completed or gathered while one is empty. Nor while a shared log has room, unless the write is to a block's first sector.
+- No write completes or gathers a log while one is empty. Nor while a shared log has room, unless the write is to a block's first sector.
 - A write programs one page, and reports exactly the copies and erasures that it asked the chip for. It merges at most one log, and makes at most `pages * pages` copies.
+- **A cleanup reports exactly** the copies and erasures that it asked the chip for, the logs that it emptied and those still in use. It changes the chip only by whole merges, and never merges an empty log. If it empties none, it changes neither the map nor the chip.
+- A cleanup with a limit of `logs * pages * pages` or more leaves every log empty.
 - A request is refused exactly when its sector or its size is wrong, and a chip exactly when it doesn't fit. A refusal changes neither the map nor the chip.
 
 If the chip behaves like the model in chip.stet, so that each page keeps what it was given until its block is erased, and `is_programmed` is right:
-- **Every sector reads back its latest write,** or 0xff if it has had none. An erased page is never copied.
-- **No other log would have taken fewer copies than the one that's merged.** A log's cost is defined from the sectors that have been written, as in the table of merges. The mapping's estimate and the copies that merging it makes are both proved to equal that.
-- An ordered log keeps its order until a write goes to it, and is never gathered while it's in order. Once it has two sectors, a write to another block can complete it, but can't spoil it.
-- Rewriting a block in order ends in a promotion, and only its first write can cause copies. That's for a block whose first sector has been written, and isn't in a log.
+- **Every sector reads back its latest write,** or 0xff if it has had none. An erased page is never copied. **Cleaning up never changes what a sector reads.**
+- **A cleanup never makes more copies than its limit.** When it stops, each log that's still in use needs more than remain.
+- **No other log in use would have taken fewer copies than the one that's merged,** by a write or a cleanup. A log's cost is defined from the sectors that have been written, as in the table of merges. The mapping's estimate and the copies that merging it makes are both proved to equal that.
+- An ordered log keeps its order until a write goes to it or a cleanup completes it, and is never gathered while it's in order. Once it has two sectors, a write to another block can complete it, but can't spoil it.
+- Rewriting a block in order ends in a promotion, and only its first write can cause copies. That's for a block whose first sector has been written, and isn't in a log, with no cleanup in between.
 
-On the simulated chip, reads, writes and mounts never allocate.
+On the simulated chip, reads, writes, mounts and cleanups never allocate.
 
 ### Of a mounted card
 Whatever the chip answers:
@@ -138,14 +155,15 @@ The rest of what's listed for a formatted card holds of a mounted one too, on th
 - They take it that only this mapping uses its blocks, and that it's always used with the chip that it formatted or mounted. They don't cover a driver, or a chip that fails to program or erase. They say nothing of what's in the spare bytes, so they don't show that a write survives a loss of power.
 - Stet proves each size separately. `stet prove` covers all of the above for `Mapping<1024, 64, 8>`, and building your program doesn't repeat it for another size. Releasing it repeats only a part.
 
-**To prove your own size,** run `./prove_size.sh BLOCKS PAGES LOGS` in this folder, which takes about a minute. It exits with 0 only if every claim is proved. slow/sizes.sh does that for the smallest card, the most pages, the most blocks and three ordinary sizes.
+**To prove your own size,** run `./prove_size.sh BLOCKS PAGES LOGS` in this folder, which takes a minute or two. It exits with 0 only if every claim is proved. slow/sizes.sh does that for the smallest card, the most pages, the most blocks and three ordinary sizes.
 
 ## What's only tested, or checked as it runs
 - **That a mount accepts a card, and gives back its latest writes.** Cards that are mounted after every write are compared with ones that never stop. With random cuts in writes and mounts, each report is compared with a plain version's. Every cut in every sequence of 5 writes to a tiny card is followed by the audit below.
+- That a cut during a cleanup loses nothing. Every cut in the cleanup after every 5 writes to a tiny card is followed by the audit, and random cuts are compared with the plain version.
 - That a cut during formatting leaves a card that works or is refused, that an erased chip mounts as a blank card, and which pages get `WrongCard`.
-- Which log takes a scattered write, and which is merged in a tie. Each write's report is compared with a plain version's, up to the largest number of pages and of blocks.
-- That the model and the costs mean what they should. An audit works out reading back, promotion and the cheapest log from the simulated chip's contents, for every sequence of 6 or 7 writes to tiny cards, and for random traffic on small ones. Another test reaches `pages * pages` copies.
+- Which log takes a scattered write, and which is merged in a tie. Each write's report is compared with a plain version's, up to the largest number of pages and of blocks, and each cleanup's up to the largest number of pages. That also covers how many erasures a merge takes.
+- That the model and the costs mean what they should. An audit works out reading back, promotion and the cheapest log from the simulated chip's contents, for every sequence of 6 or 7 writes to tiny cards, and for random traffic on small ones. It checks where cleanups stop, too. Other tests reach `pages * pages` copies in a write, and `logs * pages * pages` in a cleanup.
 - Which of the two refusals a bad request gets.
-- That a program which imports the package can be released. test/release.sh tries a small card, and slow/sizes.sh each of its sizes. test/guards.sh quickly looks for the guards that would stop that.
+- That a program which imports the package can be released. test/release.sh tries every call on a small card, and slow/sizes.sh each of its sizes. test/guards.sh quickly looks for the guards that would stop that.
 - That the simulated chip behaves like the model. It also checks the rules of flash on every call, and panics if a caller breaks one. Its four counters keep their overflow guards, which `stet add` reports.
 - The limits on memory. test/memory.sh measures the map and the stack in built code, at sizes that include the most pages and the most blocks, and slow/memory.sh does so at 70 more.
