@@ -121,13 +121,13 @@ Call `clean_up(limit)` when the host is idle, with the number of copies that the
 A card needs its map and the larger of the two stacks. If a block has 8 or 16 pages, the compiler may pad the map by up to `8 * pages` bytes more. The stack is for x86-64, and leaves out the chip's driver. These limits come from measuring, so **measure your own size** with `test/memory.sh BLOCKS PAGES LOGS`.
 
 ## What's proved
-These hold of a formatted card after any sequence of calls. The claims are on `format`, `mount`, `read`, `write` and `clean_up` in hybridflash.stet, and in proved.stet.
+These hold of a formatted card after any sequence of calls. The claims are on `format`, `mount`, `read`, `write` and `clean_up` in hybridflash.stet, and in proved.stet. A log is *ordered* while it holds the start of one block in order, and nothing else. Any other log in use is *shared*.
 
 Whatever the chip answers:
 - **No page is programmed twice between erasures,** or after a later page of its block. Nothing outside the formatted blocks is touched.
-- **The mapping never panics,** and its reads, writes and cleanups end, as long as the chip's driver does the same.
+- **The mapping never panics,** and its reads, writes and cleanups end, as long as the chip's driver does the same. That's for the sizes that are allowed above, and a limit that isn't negative.
 - **A log that's filled in perfect order is promoted** by the write that fills it, with no copies and one erasure. While it's in order, each next sector of its block goes to that log, and causes no merge.
-- No write completes or gathers a log while one is empty. Nor while a shared log has room, unless the write is to a block's first sector.
+- A write never completes or gathers a log while another is empty. If a shared log has room, only a write to a block's first sector can do so.
 - A write programs one page, and reports exactly the copies and erasures that it asked the chip for. It merges at most one log, and makes at most `pages * pages` copies.
 - **A cleanup reports exactly** the copies and erasures that it asked the chip for, the logs that it emptied and those still in use. It changes the chip only by whole merges, and never merges an empty log. If it empties none, it changes neither the map nor the chip.
 - A cleanup with a limit of `logs * pages * pages` or more leaves every log empty.
@@ -136,9 +136,9 @@ Whatever the chip answers:
 If the chip behaves like the model in chip.stet, so that each page keeps what it was given until its block is erased, and `is_programmed` is right:
 - **Every sector reads back its latest write,** or 0xff if it has had none. An erased page is never copied. **Cleaning up never changes what a sector reads.**
 - **A cleanup never makes more copies than its limit.** When it stops, each log that's still in use needs more than remain.
-- **No other log in use would have taken fewer copies than the one that's merged,** by a write or a cleanup. A log's cost is defined from the sectors that have been written, as in the table of merges. The mapping's estimate and the copies that merging it makes are both proved to equal that.
-- An ordered log keeps its order until a write goes to it or a cleanup completes it, and is never gathered while it's in order. Once it has two sectors, a write to another block can complete it, but can't spoil it.
-- Rewriting a block in order ends in a promotion, and only its first write can cause copies. That's for a block whose first sector has been written, and isn't in a log, with no cleanup in between.
+- **No other log in use would have taken fewer copies than the one that's merged,** by a write or a cleanup. A merge makes exactly the copies in the table of merges, leaving out sectors that have never been written.
+- An ordered log is never gathered, and stays ordered until it's merged or a write goes to it. Once it has two sectors, a write to another block can complete it, but can't spoil it. That last rule is proved for writes that cause no merge, and only tested for the rest.
+- Rewriting a block in order, **with no other write or cleanup in between,** ends in a promotion, and only its first write can cause copies. The block's first sector has to have been written before, and not be in a log. Writes to other blocks in between can cost the rewrite its promotion.
 
 On the simulated chip, reads, writes, mounts and cleanups never allocate.
 
@@ -149,7 +149,9 @@ Whatever the chip answers:
 - **A refused mount changes nothing,** and the refusal is `WrongChip` exactly when the chip doesn't fit.
 - A page is only programmed or copied to if it and all those after it in its block are known to be erased, because the chip told the mount so, or because the card has erased them since. So **if the chip answered truly, no page is programmed twice or out of order,** wherever the power was cut.
 
-The rest of what's listed for a formatted card holds of a mounted one too, on the same conditions, with two differences. Reading back is proved only for **the sectors that have been written since the mount.** And a log's cost is defined from the sectors that the mount found, and those written since. That it finds the right ones, with their latest writes, is only tested.
+The other rules for a formatted card hold of a mounted one too, on the same conditions, with two differences:
+- Reading back, before or after a cleanup, is proved only for **the sectors that have been written since the mount.** For older sectors it's only tested.
+- A log's cost counts the sectors that the mount found, and those written since. That the mount finds the right ones is only tested.
 
 ### Where the proofs stop
 - They take it that only this mapping uses its blocks, and that it's always used with the chip that it formatted or mounted. They don't cover a driver, or a chip that fails to program or erase. They say nothing of what's in the spare bytes, so they don't show that a write survives a loss of power.
