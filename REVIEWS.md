@@ -47,3 +47,38 @@ README.md or NOTES.md allows each of these, but they could hurt a user. "Full" i
 - Sectors of nothing but 0xff, sector numbers at the ends of Int, an empty buffer, and the largest limit.
 - README.md's example, released as a user's program, and a driver that copies by reading and programming. The demo, and the benchmark, whose copies and erasures match README.md.
 - `test/release.sh` and `prove_size.sh` at five sizes that slow/sizes.sh doesn't have. All passed.
+
+## 2027-01-07, a second look at the same code
+One more bug in the limits on memory, and the one above is still open. I too found no lost write, wrong read, wrong report or panic on a chip that behaves as README.md asks.
+
+### Bug: at some ordinary sizes, formatting and mounting take more stack than the whole map
+**Input.** Run `test/memory.sh 512 128 8`. That card has 65,536 sectors, like README.md's, in blocks of 128 pages. To see it as a user would, add the package to a new project, export the script's `Card` with a driver that notes how deep the stack is, and release it with `--lib c`. Then call `format`, or `mount` on a blank chip. It takes no cut.
+
+**The right answer.** README.md's table allows that card at most 2,112 bytes of stack to format, and 2,626 to mount. With its map, that's 8,914. NOTES.md's rule 7 says "a few kilobytes".
+
+**What it did.** The script failed. In the released library, formatting took 7,072 bytes of stack and mounting 7,648, on top of a map of 6,272. That's 13,920, so a controller that's sized by the table would overflow as it starts.
+
+| Size | Map | Stack allowed to mount | The header says | Measured on a blank chip |
+|-|-:|-:|-:|-:|
+| `<512, 128, 8>` | 6,272 | 2,626 | 8,304 | 7,648 |
+| `<512, 64, 24>` | 8,384 | 1,990 | 9,904 | 9,504 |
+| `<256, 255, 16>` | 17,472 | 3,866 | 19,488 | 18,304 |
+| `<503, 128, 8>`, which is fine | 6,232 | 2,624 | 1,984 | 1,360 |
+
+These are bytes, on x86-64. Of nearly 400 sizes, 15 did this, all with 250, 256 or 512 blocks. `<511, 128, 8>`, `<513, 128, 8>` and `<512, 128, 7>` don't. Some maps are also a little over their limit, though their blocks don't have 8 or 16 pages: `<512, 64, 10>` has 4,800 bytes, where 4,760 are allowed.
+
+It isn't the bug above, which the script misses. Here the card is a field of a record that a function returns, and `<512, 128, 8>` in a local variable takes about as much as its neighbor. README.md does say to measure your own size, but a user who does is given no way to get under the limit.
+
+### For the owner to decide
+README.md allows each of these, and the review above doesn't list them. "Full" is as it is there.
+- **Should a half-erased block be able to lose data without warning?** An erasure is a real chip's slowest change, so a cut is likely to fall in one. Full, write 1, 1, 0 and 1, and clean up, with a cut that lets the first erasure clear only its block's first page. The mount succeeds, and reports a repair. Sector 0 then reads as 0xff and 1 has older contents, though the half-erased log held nothing that was current. Of 65,372 random half erasures, 111 gave wrong sectors, and 7,884 got the card refused.
+- **Should a driver be able to say that a program or a copy failed?** The port gives it no way but to panic. Full, write 1, and clean up while the chip drops the third copy. The old home is erased all the same, the report is as usual, and sector 2 is gone for good. A write whose program is dropped succeeds too, and its sector reads as 0xff.
+- **Should an old map go on working after its chip is mounted again?** Nothing but README.md's warning stops it. Full, mount a second map, and rewrite 0 to 3 through the first: the second reads 0 as 0xff. Or write 5 through one and 9 through the other, and the same page is programmed twice.
+- **Should `cut_power_after` bring the power back?** After `cut_power_after(0)`, a `cut_power_after(5)` turns it on again, with no `restore_power()`. A user's test that does so before it drops its map would go on with one that's out of date.
+
+### What else I tried
+- Every state that eight tiny cards can reach, from `<1, 2, 1>` to `<2, 2, 2>`, `<2, 3, 1>` and `<1, 4, 1>`, by writes, cleanups, mounts and formats that are each cut at every change. That's 3.8 million states, keeping only the order of each block's stamps, and for six of the cards, one random order of the chip's blocks. I checked every sector, the rules of flash, the reports and the limit, and that a stop changes nothing in the next call. The search caught a slip that I planted in a copy.
+- The largest sizes: `<65534, 255, 1>`, `<1, 2, 65534>` and `<32768, 2, 32767>`. Each read back after scattered writes, a mount and a cleanup. The slowest call was the last one's cleanup, at 15 seconds.
+- Users' programs, each of which was released: one that formats if the mount is refused, one with two sizes on two chips, one with its own driver and a list of cards, and a freestanding C library. C can't provide `Flash` itself once the package has been added, so that one needs a port of its own that forwards to C, which README.md doesn't mention.
+- `stet release` of the package, `stet prove deps` in a user's project, and `test/release.sh` at four more sizes. `prove_size.sh` proves `<512, 128, 8>`, and refuses sizes that are too small.
+- Interleaved files, reversed writes and hot headers. README.md's figures for a used card held, though one run in four cost 30 copies for each hot write, where it says about 17. After a full cleanup, two files that are written side by side need no copies, as the ticket wants.
