@@ -66,6 +66,22 @@ fi
 measure 1024 64 8
 [ $((map + stack)) -lt 8192 ]
 
+# Holds the last size to what its users were promised, whatever becomes of the formulas.
+promised() {
+  [ "$map" -le "$1" ]
+  [ "$use_stack" -le "$2" ]
+  [ "$mount_stack" -le "$3" ]
+}
+
+measure 512 128 8
+promised 6288 2112 2626
+measure 512 64 24
+promised 8400 1728 1990
+measure 256 255 16
+promised 17488 2842 3866
+measure 512 64 10
+promised 4760 1728 1986
+
 measure 16 4 2
 measure 256 255 4
 measure 65533 2 2
