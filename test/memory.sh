@@ -1,14 +1,15 @@
 #!/bin/sh
 # Measures all the RAM that a card takes: its map, and the stack of its deepest call, which has the
-# scratch space of a merge or a mount. A C library's header gives both, from the built code. The
-# limits are those in README.md. `test/memory.sh BLOCKS PAGES LOGS` measures just that size.
+# scratch space of a merge or a mount. A C library's header gives both, from the built code, for the
+# worst path through it. It fails if a card is over README.md's limits as a field or as a local
+# variable. `test/memory.sh BLOCKS PAGES LOGS` measures just that size.
 set -eu
 
 cd "$(dirname "$0")/.."
 mkdir -p tmp/memory
 
-measure() {
-  blocks=$1 pages=$2 logs=$3
+# Sets $map, $stack, $use_stack and $mount_stack.
+measure_field() {
   cat > tmp/memory/card.stet <<END
 import ../../hybridflash { Cleanup, CopyLimit, Mapping, Refusal, Report, WrongCard, WrongChip }
 
@@ -46,16 +47,52 @@ END
   deepest=$(frames '[a-z_]+') others=$(frames 'format|read|write|clean_up') mount=$(frames mount)
   use_stack=$((stack - ${deepest:?} + ${others:?}))
   mount_stack=$((stack - deepest + ${mount:?}))
+}
+
+# Sets $in_local, which counts the map. This needs a library of its own, since the compiler lays out
+# a type differently once C can see it.
+measure_local() {
+  cat > tmp/memory/local.stet <<END
+import ../../hybridflash { CopyLimit, Mapping, Refusal, Report, WrongCard, WrongChip }
+
+export fn store(sector: Int, edit buffer: [u8]) fails WrongChip | WrongCard | Refusal {
+  var repair = Report {}
+  var card = Mapping<$blocks, $pages, $logs>.mount(edit repair)
+  _ = card.write(sector, buffer)
+  card.read(sector, edit buffer)
+}
+
+export fn start_afresh(sector: Int, contents: [u8], limit: CopyLimit) fails WrongChip | Refusal {
+  var card = Mapping<$blocks, $pages, $logs>.format()
+  _ = card.write(sector, contents)
+  _ = card.clean_up(limit)
+}
+END
+  stet build tmp/memory/local.stet --lib c -o tmp/memory/local
+  in_local=$(sed -n 's/^#define local_stet_own_stack //p' tmp/memory/local/local.h)
+}
+
+# Fails unless the last size is within these limits, on its map, its two stacks and its whole.
+within() {
+  [ "$map" -le "$1" ]
+  [ "$use_stack" -le "$2" ]
+  [ "$mount_stack" -le "$3" ]
+  [ "$in_local" -le "$4" ]
+}
+
+measure() {
+  blocks=$1 pages=$2 logs=$3
+  measure_field
+  measure_local
 
   map_limit=$((4 * blocks + blocks / 8 + logs * (4 * pages + 4) + 48))
-  case $pages in 8 | 16) map_limit=$((map_limit + 8 * pages)) ;; esac
   use_limit=$((6 * pages + blocks / 8 + 1280))
   mount_limit=$((10 * pages + (blocks + 2 * logs) / 8 + 1280))
-  echo "Mapping<$blocks, $pages, $logs>: map $map of $map_limit, stack $use_stack of $use_limit," \
-    "mounting $mount_stack of $mount_limit"
-  [ "$map" -le "$map_limit" ]
-  [ "$use_stack" -le "$use_limit" ]
-  [ "$mount_stack" -le "$mount_limit" ]
+  local_limit=$((map_limit + mount_limit))
+  echo "Mapping<$blocks, $pages, $logs> as a field: map $map of $map_limit," \
+    "stack $use_stack of $use_limit, mounting $mount_stack of $mount_limit." \
+    "In a local variable: $in_local of $local_limit."
+  within $map_limit $use_limit $mount_limit $local_limit
 }
 
 if [ $# -gt 0 ]; then
@@ -65,22 +102,21 @@ fi
 
 measure 1024 64 8
 [ $((map + stack)) -lt 8192 ]
+[ "$in_local" -lt 8192 ]
 
-# Holds the last size to what its users were promised, whatever becomes of the formulas.
-promised() {
-  [ "$map" -le "$1" ]
-  [ "$use_stack" -le "$2" ]
-  [ "$mount_stack" -le "$3" ]
-}
-
+# Users were promised these figures, whatever becomes of the formulas.
+measure 1024 64 16
+within 8432 1792 2052 10484
+measure 64 64 32
+within 8632 1672 1936 10568
 measure 512 128 8
-promised 6288 2112 2626
+within 6288 2112 2626 8914
 measure 512 64 24
-promised 8400 1728 1990
+within 8400 1728 1990 10390
 measure 256 255 16
-promised 17488 2842 3866
+within 17488 2842 3866 21354
 measure 512 64 10
-promised 4760 1728 1986
+within 4760 1728 1986 6746
 
 measure 16 4 2
 measure 256 255 4
@@ -93,6 +129,9 @@ measure 64 4 32
 # Few blocks leave the least room for a merge's scratch space.
 measure 1 255 32
 
-# The compiler pads these maps.
+# The tables of these logs are as long as a vector, which the compiler likes to align.
 measure 7 8 16
 measure 15 16 16
+
+# The calls of a card this small could be inlined into its owner, where their frames would add up.
+measure 100 16 1
