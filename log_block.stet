@@ -11,26 +11,32 @@ pub data LogPage { home: u16, page: u8 }
 
 pub fn LogPage.address(self) -> Address { Address { block: @home, page: @page } }
 
+// What a log knows of one page. As in BlockSet, it's a record so that the table isn't aligned,
+// which would pad each log by up to 60 bytes.
+type Slot { sector: u32 }
+
+const empty_slot = Slot { sector: no_sector }
+
 pub type LogBlock<pages> {
   pub readonly home: u16,     // The block on the chip that has these pages.
   pub readonly size: u8 = 0,  // How many pages have been programmed.
 
   // Whether its pages are the first sectors of one block, each in its own position.
   is_in_order: Bool = false,
-  sectors: [u32; pages],
+  slots: [Slot; pages],
 }
   claim 0 < pages <= 255 and @size <= pages
-  claim every page in Int(@size)..pages { @sectors[page] == no_sector }
+  claim every page in Int(@size)..pages { @slots[page].sector == no_sector }
   claim @is_in_order
-    == (@size > 0 and @sectors[0] % pages == 0 and every page in 0..Int(@size) {
-      @sectors[page] != no_sector and @sectors[page] == @sectors[0] + page
+    == (@size > 0 and @slots[0].sector % pages == 0 and every page in 0..Int(@size) {
+      @slots[page].sector != no_sector and @slots[page].sector == @slots[0].sector + page
     })
 
 // Makes an empty log in a block that has been erased.
 pub fn LogBlock.new<pages>(home: u16) -> LogBlock<pages> {
   require 0 < pages <= 255
 
-  LogBlock { home, sectors: [no_sector; pages] }
+  LogBlock { home, slots: [empty_slot; pages] }
 }
 
 // Empties it, and gives it a block that has been erased. Assigning a new log would take a second
@@ -41,7 +47,7 @@ pub fn LogBlock.reset<pages>(edit self, home: u16) {
   @home = home
   @size = 0
   @is_in_order = false
-  @sectors.fill(no_sector)
+  @slots.fill(empty_slot)
 }
 
 pub fn LogBlock.is_empty<pages>(self) -> Bool { @size == 0 }
@@ -78,14 +84,14 @@ pub fn LogBlock.ordered_block<pages>(self) -> Size? {
     if @is_start_of(block) { result == block }
   }
 
-  if @is_in_order { Int(@sectors[0]) / pages } else { none }
+  if @is_in_order { Int(@slots[0].sector) / pages } else { none }
 }
 
 // Returns the sector whose latest write is in a page, if there's one.
 pub fn LogBlock.sector_at<pages>(self, page: Size) -> Size? {
   require page < pages
 
-  if @sectors[page] == no_sector { none } else { Int(@sectors[page]) }
+  if @slots[page].sector == no_sector { none } else { Int(@slots[page].sector) }
 }
 
 // Returns the page that has a sector's latest write, if it's in this log.
@@ -96,7 +102,7 @@ pub fn LogBlock.find<pages>(self, sector: Size) -> Size? {
     every page in 0..pages { @sector_at(page) != sector }
   }
 
-  if @is_empty() { none } else { @sectors.find(u32(sector)) }
+  if @is_empty() { none } else { @slots.find(Slot { sector: u32(sector) }) }
 }
 
 // Whether a page before `end` has the latest write of a sector of a block.
@@ -116,7 +122,7 @@ pub fn LogBlock.has_block<pages>(self, block: Size) -> Bool {
 
   // A sector before the block wraps around to a large number.
   var nearest = no_sector
-  for sector in @sectors { nearest = min(nearest, sector -% first) }
+  for slot in @slots { nearest = min(nearest, slot.sector -% first) }
   nearest < pages
 }
 
@@ -135,10 +141,10 @@ pub fn LogBlock.append<pages>(edit self, sector: Size) -> Size {
   @is_in_order = if page == 0 {
     sector % pages == 0
   } else {
-    @is_in_order and sector == Int(@sectors[0]) + page
+    @is_in_order and sector == Int(@slots[0].sector) + page
   }
 
-  @sectors[page] = u32(sector)
+  @slots[page].sector = u32(sector)
   @size += 1
   page
 }
@@ -164,7 +170,7 @@ pub fn LogBlock.supersede<pages>(edit self, page: Size) {
     @sector_at(other) == if other == page { none } else { (old self).sector_at(other) }
   }
 
-  @sectors[page] = no_sector
+  @slots[page].sector = no_sector
   @is_in_order = false
 }
 
@@ -230,7 +236,7 @@ pub fn LogBlock.give_up<pages>(edit self, block: Size, edit found: [LogPage?; pa
   // copied to the stack. The size is never more than `pages`, but a user's release can't see that.
   for page in 0..min(Int(@size), pages) {
     // As in `has_block`, one comparison rules out both other blocks and superseded pages.
-    position = @sectors[page] -% first
+    position = @slots[page].sector -% first
     if position < pages {
       found[position] = LogPage { home: @home, page: u8(page) }
       @supersede(page)
