@@ -10,7 +10,7 @@
 4. The log that's merged is always one that needs the fewest copies, of those in use. That goes for each merge of a cleanup too.
 5. A write, a mount or a cleanup reports exactly the copies and erasures that it caused.
 6. A request or a mount that's refused changes nothing.
-7. The state, with the scratch space of a merge or a mount, is a few kilobytes, and never grows.
+7. The state, with the scratch space of a merge or a mount, is a few kilobytes, and never grows. A card never needs more RAM than README.md says, wherever it's kept, also after a cut.
 8. The mapping never panics or hangs, whatever the chip answers.
 9. A write makes at most `pages * pages` copies. A mount makes at most `pages`, and at most two erasures.
 10. Until formatting starts again, a write that returned while the power was on is never lost, and older contents never come back, wherever and however often power is cut.

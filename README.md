@@ -118,7 +118,11 @@ Call `clean_up(limit)` when the host is idle, with the number of copies that the
 | The stack, with a merge's scratch space | `6 * pages + blocks / 8 + 1280` | 1.1 KiB |
 | The stack while mounting | `10 * pages + (blocks + 2 * logs) / 8 + 1280` | 1.3 KiB |
 
-A card needs its map and the larger of the two stacks. If a block has 8 or 16 pages, the compiler may pad the map by up to `8 * pages` bytes more. The stack is for x86-64, and leaves out the chip's driver. These limits come from measuring, so **measure your own size** with `test/memory.sh BLOCKS PAGES LOGS`.
+A card needs its map and the larger of the two stacks, **whether it's a local variable or a field** of a record that a function returns, and also when a mount has a cut to finish. The stack is for x86-64, and leaves out the chip's driver and your own variables.
+
+**Moving a card takes a second map on the stack,** so allow for the table's first row twice if you do that. The usual way is to assign a new card to a field through an `edit` parameter, as in `@card = Mapping<…>.mount(edit repair)`, since the old value has to survive a refusal. Putting one in a Box or a tuple moves it too. To avoid it, build the record around the call, as in `Device { card: Mapping<…>.mount(edit repair) }`.
+
+No size is known to be over these limits. But they come from measuring, so **measure your own size** with `test/memory.sh BLOCKS PAGES LOGS`. It fails if the card is over them as a field or as a local variable.
 
 ## What's proved
 These hold of a formatted card after any sequence of calls. The claims are on `format`, `mount`, `read`, `write` and `clean_up` in hybridflash.stet, and in proved.stet. A log is *ordered* while it holds the start of one block in order, and nothing else. Any other log in use is *shared*.
@@ -168,4 +172,4 @@ The other rules for a formatted card hold of a mounted one too, on the same cond
 - Which of the two refusals a bad request gets.
 - That a program which imports the package can be released. test/release.sh tries every call on a small card, and slow/sizes.sh each of its sizes. test/guards.sh quickly looks for the guards that would stop that.
 - That the simulated chip behaves like the model. It also checks the rules of flash on every call, and panics if a caller breaks one. Its four counters keep their overflow guards, which `stet add` reports.
-- The limits on memory. test/memory.sh measures the map and the stack in built code, at sizes that include the most pages and the most blocks, and slow/memory.sh does so at 70 more.
+- The limits on memory. test/memory.sh measures the map and the stack in built code, for a field and for a local variable, at sizes that include the most pages and the most blocks. slow/memory.sh does so at 70 drawn sizes and 234 round ones. test/firmware.sh runs a released card through a cut, and checks the stack that it really used.

@@ -8,7 +8,7 @@ set -eu
 cd "$(dirname "$0")/.."
 mkdir -p tmp/memory
 
-# Sets $map, $stack, $use_stack and $mount_stack.
+# Sets $map, $use_stack, $mount_stack and $remount_stack.
 measure_field() {
   cat > tmp/memory/card.stet <<END
 import ../../hybridflash { Cleanup, CopyLimit, Mapping, Refusal, Report, WrongCard, WrongChip }
@@ -21,6 +21,10 @@ export fn Card.format() -> Card fails WrongChip {
 
 export fn Card.mount(edit repair: Report) -> Card fails WrongChip | WrongCard {
   Card { mapping: Mapping<$blocks, $pages, $logs>.mount(edit repair) }
+}
+
+export fn Card.remount(edit self, edit repair: Report) fails WrongChip | WrongCard {
+  @mapping = Mapping<$blocks, $pages, $logs>.mount(edit repair)
 }
 
 export fn Card.write(edit self, sector: Int, contents: [u8]) -> Report fails Refusal {
@@ -44,9 +48,11 @@ END
   frames() {
     sed -n -E "s/^.. Card.($1) .* frames take about ([0-9]+) bytes.*/\2/p" $header | sort -n | tail -1
   }
-  deepest=$(frames '[a-z_]+') others=$(frames 'format|read|write|clean_up') mount=$(frames mount)
+  deepest=$(frames '[a-z_]+') others=$(frames 'format|read|write|clean_up')
+  mount=$(frames mount) remount=$(frames remount)
   use_stack=$((stack - ${deepest:?} + ${others:?}))
   mount_stack=$((stack - deepest + ${mount:?}))
+  remount_stack=$((stack - deepest + ${remount:?}))
 }
 
 # Sets $in_local, which counts the map. This needs a library of its own, since the compiler lays out
@@ -90,9 +96,11 @@ measure() {
   mount_limit=$((10 * pages + (blocks + 2 * logs) / 8 + 1280))
   local_limit=$((map_limit + mount_limit))
   echo "Mapping<$blocks, $pages, $logs> as a field: map $map of $map_limit," \
-    "stack $use_stack of $use_limit, mounting $mount_stack of $mount_limit." \
+    "stack $use_stack of $use_limit, mounting $mount_stack of $mount_limit," \
+    "mounting over another card $remount_stack of $local_limit." \
     "In a local variable: $in_local of $local_limit."
   within $map_limit $use_limit $mount_limit $local_limit
+  [ "$remount_stack" -le "$local_limit" ]
 }
 
 if [ $# -gt 0 ]; then
@@ -101,7 +109,8 @@ if [ $# -gt 0 ]; then
 fi
 
 measure 1024 64 8
-[ $((map + stack)) -lt 8192 ]
+[ $((map + use_stack)) -lt 8192 ]
+[ $((map + mount_stack)) -lt 8192 ]
 [ "$in_local" -lt 8192 ]
 
 # Users were promised these figures, whatever becomes of the formulas.
