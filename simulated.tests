@@ -65,6 +65,42 @@ test "a cut drops every change after the given number, until the power is restor
   expect chip.has_power()
 }
 
+test "another cut doesn't bring the power back" {
+  var chip = small_chip()
+  chip.cut_power_after(0)
+  chip.cut_power_after(5)
+  expect not chip.has_power()
+  with Flash = edit chip {
+    Flash.program(at(0, 0), [1, 2], zeros)
+    expect not Flash.is_programmed(at(0, 0)) and contents(at(0, 0)) == [0xff, 0xff]
+  }
+
+  expect chip.work == Work {}
+
+  chip.restore_power()
+  with Flash = edit chip {
+    for index in 0..7 { Flash.program(at(index / 4, index % 4), [1, 2], zeros) }
+    for index in 0..7 { expect contents(at(index / 4, index % 4)) == [1, 2] }
+  }
+
+  expect chip.work == Work { programs: 7 }
+}
+
+test "a cut that's still due is replaced" {
+  var chip = small_chip()
+  chip.cut_power_after(5)
+  with Flash = edit chip { Flash.program(at(0, 0), [1, 2], zeros) }
+
+  chip.cut_power_after(1)
+  with Flash = edit chip {
+    for page in 1..3 { Flash.program(at(0, page), [1, 2], zeros) }
+    expect Flash.is_programmed(at(0, 1)) and not Flash.is_programmed(at(0, 2))
+  }
+
+  chip.cut_power_after(3)
+  expect not chip.has_power()
+}
+
 type BlockNumber = Size where it < 2
 type PageNumber = Size where it < 4
 
