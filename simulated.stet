@@ -29,6 +29,10 @@ pub type SimulatedFlash {
     and programmed.size == shape.blocks * shape.pages_per_block
     and spares.size == programmed.size
     and bytes.size == programmed.size * shape.page_size
+  // Once the power is off, it stays off and nothing changes, until it's restored.
+  claim every pub method except [restore_power] {
+    if not (old self).has_power() { identical(self, old self) }
+  }
 
 // Makes a chip on which every page is erased.
 pub fn SimulatedFlash.new(geometry: Geometry) -> SimulatedFlash {
