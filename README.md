@@ -72,7 +72,7 @@ A *change* is one program, copy or erasure. The power may fail between any two, 
 
 Mounting looks at every page of the card, and takes at most `pages * (2 * blocks + 9 * logs + 6) + 1` calls to the chip. That's 136,065 for `Mapping<1024, 64, 8>`.
 
-To test your own code, `cut_power_after(changes)` makes a `SimulatedFlash` drop every change after that many, until `restore_power()`. The mapping can't tell, so its calls still return. `has_power()` says whether the next change would be made.
+To test your own code, `cut_power_after(changes)` makes a `SimulatedFlash` drop every change after that many, until `restore_power()`. Calling it again replaces a cut that's still due, but never brings the power back. The mapping can't tell, so its calls still return. `has_power()` says whether the next change would be made.
 
 ## A real chip
 Provide the port in flash.stet. Besides reading, programming, copying and erasing, a driver has to offer:
@@ -144,7 +144,7 @@ If the chip behaves like the model in chip.stet, so that each page keeps what it
 - An ordered log is never gathered, and stays ordered until it's merged or a write goes to it. Once it has two sectors, a write to another block can complete it, but can't spoil it. That last rule is proved for writes that cause no merge, and only tested for the rest.
 - Rewriting a block in order, **with no other write or cleanup in between,** ends in a promotion, and only its first write can cause copies. The block's first sector has to have been written before, and not be in a log. Writes to other blocks in between can cost the rewrite its promotion.
 
-On the simulated chip, reads, writes, mounts and cleanups never allocate.
+On the simulated chip, reads, writes, mounts and cleanups never allocate. Once its power is off, no call but `restore_power` changes it or brings the power back.
 
 ### Of a mounted card
 Whatever the chip answers:

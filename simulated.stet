@@ -61,7 +61,10 @@ pub fn SimulatedFlash.wear(self, block: Size) -> Int {
 
 // Makes the chip lose power after some more changes, each of which is a program, a copy or an
 // erasure. It then drops every later change, and doesn't count it as work. It still answers reads.
-pub fn SimulatedFlash.cut_power_after(edit self, changes: Size) { @changes_left = changes }
+// This replaces a cut that's still due, and does nothing if the power is off already.
+pub fn SimulatedFlash.cut_power_after(edit self, changes: Size) {
+  if @has_power() { @changes_left = changes }
+}
 
 // Ends a cut, or calls off one that's due.
 pub fn SimulatedFlash.restore_power(edit self) { @changes_left = none }

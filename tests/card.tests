@@ -48,10 +48,18 @@ pub fn Card.mount<blocks, pages, logs>(edit self) -> Report {
 // Mounts a card that stopped between calls, which mustn't change the chip.
 pub fn Card.restart<blocks, pages, logs>(edit self) { expect @mount() == Report {} }
 
-// Starts a mount, and cuts the power after some changes. Returns true if it made them all.
+// With the power off already, the call that's meant to be cut would change nothing at all.
+pub fn Card.cut_power_after<blocks, pages, logs>(edit self, changes: Size) {
+  expect @chip.has_power()
+  @chip.cut_power_after(changes)
+}
+
+// Restores the power, starts a mount, and cuts it after some changes. Returns true if it made them
+// all.
 pub fn Card.cut_mount<blocks, pages, logs>(edit self, changes: Size) -> Bool {
   var repair = Report {}
-  @chip.cut_power_after(changes)
+  @chip.restore_power()
+  @cut_power_after(changes)
   with Flash = edit @chip { _ = Mapping<blocks, pages, logs>.mount(edit repair) }
   changes >= repair.copies + repair.erasures
 }
@@ -63,7 +71,7 @@ pub fn Card.cut_write<blocks, pages, logs>(edit self, sector: Int, changes: Size
   @history.push(sector)
 
   before = @chip.work
-  @chip.cut_power_after(changes)
+  @cut_power_after(changes)
   report = with Flash = edit @chip { @mapping.write(sector, number.le_bytes()) }
   if @chip.work.programs > before.programs { @latest[sector] = number }
   changes > report.copies + report.erasures
@@ -71,7 +79,7 @@ pub fn Card.cut_write<blocks, pages, logs>(edit self, sector: Int, changes: Size
 
 // Starts a cleanup, and cuts the power after some changes. Returns true if it made them all.
 pub fn Card.cut_clean_up<blocks, pages, logs>(edit self, limit: Int, changes: Size) -> Bool {
-  @chip.cut_power_after(changes)
+  @cut_power_after(changes)
   report = with Flash = edit @chip { @mapping.clean_up(limit) }
   changes >= report.copies + report.erasures
 }

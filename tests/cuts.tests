@@ -118,7 +118,8 @@ fn half_formatted(seed: Int, erasures: Size) -> Card<4, 4, 3> {
   for sector in mixed_traffic(seed, 4, 4, rng.below(80)) { _ = card.write(sector) }
   _ = card.cut_write(rng.below(16), rng.below(5))
 
-  card.chip.cut_power_after(erasures)
+  card.chip.restore_power()
+  card.cut_power_after(erasures)
   with Flash = edit card.chip { _ = Mapping<4, 4, 3>.format() }
   card.chip.restore_power()
   card
