@@ -60,7 +60,7 @@ fn main() {
 demo/main.stet takes a small card through each kind of merge: `stet build demo/main.stet -o tmp/demo && tmp/demo`.
 
 ## Losing power
-A *change* is one program, copy or erasure. The power may fail between any two, but **each change has to happen whole or not at all.** A page that's half programmed, or a block that's half erased, isn't handled.
+A *change* is one program, copy or erasure. The power may fail between any two, but **each change has to happen whole or not at all.** A page that's half programmed, or a block that's half erased, can lose data without warning, as "A real chip" explains.
 
 | If the card stopped | Then after `mount` |
 |-|-|
@@ -79,6 +79,14 @@ Provide the port in flash.stet. Besides reading, programming, copying and erasin
 - **16 spare bytes for each page.** `program` takes them, and has to store them in the same change as the contents. `read_spare` gives them back. tag.stet has their layout.
 - **New spare bytes for a copy.** `copy_page` takes the contents from its source, and the spare bytes from its caller.
 - **`is_programmed`,** which has to be right after a loss of power too, even for a page of nothing but 0xff.
+
+**The mapping trusts its driver, and won't notice if it fails in one of these duties.** Data is then lost without warning.
+
+| The driver has to | Or else |
+|-|-|
+| **Correct bit errors, in the spare bytes too.** That goes for the source of a copy as well. | Reads and copies pass the error on. The spare bytes have no checksum, so with one bit flipped there, a mount can succeed with a sector's new contents in another sector, and its old ones back in their place. |
+| **Never return from a change that failed.** It has to make the change good, or else stop, as by a panic or a reset. | The call reports success. A write's sector is lost, and a merge goes on to erase the only good copy of a page that it failed to copy. |
+| **See that a change which has begun is finished,** unless the hardware does that, as with a capacitor that outlasts an erasure. | After a half-erased block or a half-programmed page, a mount can succeed with sectors gone or out of date, or refuse the whole card with `WrongCard`. |
 
 The spare bytes number a card's writes, and the blocks that its merges move, in 56 bits. That lasts 2,000 years at a million a second, after which `mount` would refuse the card. Bad blocks aren't handled.
 

@@ -19,6 +19,10 @@ pub type Spare = [u8; 16]
 // block's pages are programmed in rising order, though some may be skipped. If the power fails,
 // each program, copy or erasure has to happen whole or not at all, and in the order that they were
 // asked.
+//
+// The mapping can't tell when a driver goes wrong, and loses data if it does. So a driver corrects
+// bit errors, in the spare bytes too, and never returns from a change that failed. It, or the
+// hardware, sees that a change which has begun is finished.
 pub port Flash {
   geometry() readonly -> Geometry
 
