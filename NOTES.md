@@ -1,8 +1,5 @@
 # Notes
 
-## Open questions
-- Does the limit on cleaning up have to hold on a chip that's wrong about which of its pages are programmed? It's taken not to. A merge's cost depends on those answers, and a merge can't be left half done, so such a chip can make one cost more than was allowed for. The report is still exact.
-
 ## Rules that must always hold
 1. Every sector reads back its latest write.
 2. No page is programmed twice between erasures, or out of order, across cuts and mounts too.
@@ -17,7 +14,7 @@
 11. A stop between calls changes no later read or report, and the mount after it changes nothing on the chip.
 12. The mapping never looks at or touches the chip's blocks beyond those that it uses.
 13. Cleaning up never changes what any sector reads.
-14. Cleaning up never makes more copies than its limit, and merges a log wholly or not at all.
+14. Cleaning up never makes more copies than its limit, on a chip that's right about which of its pages are programmed. It merges a log wholly or not at all.
 15. Cleaning up stops only when each log that's still in use needs more copies than remain of its limit. It leaves an empty log alone.
 
 ## Other rules
