@@ -90,6 +90,72 @@ Provide the port in flash.stet. Besides reading, programming, copying and erasin
 
 The spare bytes number a card's writes, and the blocks that its merges move, in 56 bits. That lasts 2,000 years at a million a second, after which `mount` would refuse the card. Bad blocks aren't handled.
 
+### A driver in another language
+A program that has added the package can't leave `Flash` for its host to provide. So declare a port of your own with the same operations, and forward to that.
+
+```stet file=driver.stet
+import cards/hybridflash/flash { Address, Flash, Geometry, Spare }
+
+// The host provides this.
+pub port Nand {
+  geometry() readonly -> Geometry
+  read(address: Address, edit buffer: [u8]) readonly
+  is_programmed(address: Address) readonly -> Bool
+  read_spare(address: Address) readonly -> Spare
+  program(address: Address, contents: [u8], spare: Spare)
+  copy_page(source: Address, target: Address, spare: Spare)
+  erase(block: Size)
+}
+
+pub data Driver {}
+
+pub Driver is Flash {
+  fn geometry(self) -> Geometry { Nand.geometry() }
+  fn read(self, address: Address, edit buffer: [u8]) { Nand.read(address, edit buffer) }
+  fn is_programmed(self, address: Address) -> Bool { Nand.is_programmed(address) }
+  fn read_spare(self, address: Address) -> Spare { Nand.read_spare(address) }
+  fn program(self, to: Address, contents: [u8], spare: Spare) { Nand.program(to, contents, spare) }
+  fn copy_page(self, from: Address, to: Address, spare: Spare) { Nand.copy_page(from, to, spare) }
+  fn erase(self, block: Size) { Nand.erase(block) }
+}
+```
+
+Provide `Flash` in each function that you export.
+
+```stet file=firmware.stet
+import cards/hybridflash { Mapping, Refusal, Report, WrongChip }
+import cards/hybridflash/flash { Flash }
+import ./driver { Driver }
+
+pub type Card { mapping: Mapping<1024, 64, 8>? }
+pub type Status = mounted | wrong_chip | wrong_card
+pub data NotMounted {}
+
+// An export that can't fail builds its result wherever C asks. One that could would return the card
+// by value, and C would take a second map to copy it.
+export fn Card.mount(edit status: Status, edit repair: Report) -> Card {
+  status = :mounted
+  with Flash = Driver {} {
+    (Card { mapping: Mapping<1024, 64, 8>.mount(edit repair) }) catch problem {
+      status = if problem is WrongChip(_) { :wrong_chip } else { :wrong_card }
+      Card { mapping: none }
+    }
+  }
+}
+
+export fn Card.write(edit self, sector: Int, contents: [u8]) -> Report fails NotMounted | Refusal {
+  edit mapping = @mapping else fail NotMounted {}
+  with Flash = Driver {} { mapping.write(sector, contents) }
+}
+
+export fn Card.read(self, sector: Int, edit buffer: [u8]) fails NotMounted | Refusal {
+  mapping = @mapping else fail NotMounted {}
+  with Flash = Driver {} { mapping.read(sector, edit buffer) }
+}
+```
+
+`stet release firmware.stet --lib c -o out` then writes out/firmware.h, which declares a function for C to define for each operation, such as `void firmware_Nand_erase(int64_t block)`. Link your driver with out/firmware_rt.c and out/libfirmware.a. C can keep the card in a `static firmware_Card card`, and start it with `firmware_Card_mount(&status, &repair, &card)`. test/firmware.c does that, and has all seven functions for a chip in memory.
+
 ## Merges
 When a write finds no log that it can use, the log that needs the fewest copies is merged. A log that fills in perfect order is promoted at once.
 
@@ -128,7 +194,7 @@ Call `clean_up(limit)` when the host is idle, with the number of copies that the
 
 A card needs its map and the larger of the two stacks, **whether it's a local variable or a field** of a record that a function returns, and also when a mount has a cut to finish. The stack is for x86-64, and leaves out the chip's driver and your own variables.
 
-**Moving a card takes a second map on the stack,** so allow for the table's first row twice if you do that. The usual way is to assign a new card to a field through an `edit` parameter, as in `@card = Mapping<…>.mount(edit repair)`, since the old value has to survive a refusal. Putting one in a Box or a tuple moves it too. To avoid it, build the record around the call, as in `Device { card: Mapping<…>.mount(edit repair) }`.
+**Moving a card takes a second map on the stack,** so allow for the table's first row twice if you do that. The usual way is to assign a new card to a field through an `edit` parameter, as in `@card = Mapping<…>.mount(edit repair)`, since the old value has to survive a refusal. Putting one in a Box or a tuple moves it too, and so does returning one to C from an export that can fail. To avoid it, build the record around the call, as in `Device { card: Mapping<…>.mount(edit repair) }`, and for C, follow the example under "A driver in another language".
 
 No size is known to be over these limits. But they come from measuring, so **measure your own size** with `test/memory.sh BLOCKS PAGES LOGS`. It fails if the card is over them as a field or as a local variable.
 
@@ -178,6 +244,6 @@ The other rules for a formatted card hold of a mounted one too, on the same cond
 - Which log takes a scattered write, and which is merged in a tie. Each write's report is compared with a plain version's, up to the largest number of pages and of blocks, and each cleanup's up to the largest number of pages. That also covers how many erasures a merge takes.
 - That the model and the costs mean what they should. An audit works out reading back, promotion and the cheapest log from the simulated chip's contents, for every sequence of 6 or 7 writes to tiny cards, and for random traffic on small ones. It checks where cleanups stop, too. Other tests reach `pages * pages` copies in a write, and `logs * pages * pages` in a cleanup.
 - Which of the two refusals a bad request gets.
-- That a program which imports the package can be released. test/release.sh tries every call on a small card, and slow/sizes.sh each of its sizes. test/guards.sh quickly looks for the guards that would stop that.
+- That a program which imports the package can be released. test/release.sh tries every call on a small card, and slow/sizes.sh each of its sizes. test/firmware.sh releases the example of a driver in another language, and runs it from C. test/guards.sh quickly looks for the guards that would stop that.
 - That the simulated chip behaves like the model. It also checks the rules of flash on every call, and panics if a caller breaks one. Its four counters keep their overflow guards, which `stet add` reports.
 - The limits on memory. test/memory.sh measures the map and the stack in built code, for a field and for a local variable, at sizes that include the most pages and the most blocks. slow/memory.sh does so at 70 drawn sizes and 234 round ones. test/firmware.sh runs a released card through a cut, and checks the stack that it really used.

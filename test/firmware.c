@@ -65,7 +65,28 @@ void firmware_Nand_erase(int64_t block) {
   erasures++;
 }
 
-// The most stack that a call has taken. That counts the map, and even the driver's own few bytes.
+// Each way of keeping the card has a `use_card`, which mounts it, writes a sector and reads that.
+#ifdef IN_A_STATIC
+static firmware_Card card;
+enum { static_size = sizeof card };
+
+static bool use_card(int sector, firmware_MutableBytes buffer) {
+  firmware_Status status = firmware_Status_wrong_card;
+  firmware_Report repair = {0};
+  firmware_Card_mount(&status, &repair, &card);
+  return status == firmware_Status_mounted &&
+         firmware_Card_write(&card, sector, (firmware_Bytes){buffer.data, buffer.size}).kind == 0 &&
+         firmware_Card_read(&card, sector, buffer).kind == 0;
+}
+#else
+enum { static_size = 0 };
+
+static bool use_card(int sector, firmware_MutableBytes buffer) {
+  return firmware_store(sector, buffer).kind == 0;
+}
+#endif
+
+// The most stack that a call has taken, even counting the driver's own few bytes.
 static int deepest;
 
 // Stores a sector, and returns whether it read back. The stack below this frame is painted first,
@@ -77,7 +98,7 @@ static bool store(int sector, uint8_t byte) {
 
   // The first bytes are this function's own.
   for (int depth = 1024; depth <= painted; depth++) top[-depth] = paint;
-  bool is_stored = firmware_store(sector, (firmware_MutableBytes){buffer, page_size}).kind == 0;
+  bool is_stored = use_card(sector, (firmware_MutableBytes){buffer, page_size});
 
   int depth = painted;
   while (top[-depth] == paint) depth--;
@@ -99,6 +120,6 @@ int main(void) {
   changes_left = -1;
   assert(store(200, 'c') && erasures == 1);
 
-  printf("The deepest call took %d bytes.\n", deepest);
-  return deepest < 8192 ? 0 : 1;
+  printf("The deepest call took %d bytes, with the map.\n", static_size + deepest);
+  return static_size + deepest < 8192 ? 0 : 1;
 }

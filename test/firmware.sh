@@ -12,33 +12,29 @@ stet new firmware package empty > /dev/null
 cd firmware
 stet add "$package" cards/hybridflash
 
+# Passes its arguments on to the C compiler.
+release_and_run() {
+  stet release firmware.stet --lib c -o out
+
+  # Binding a symbol on its first call would take stack too.
+  cc "$@" -O2 -iquote out "$package/test/firmware.c" out/firmware_rt.c out/libfirmware.a \
+    -pthread -Wl,-z,now -o host
+  ./host
+}
+
+# This is README.md's example, whose card C keeps.
 rm -f firmware.tests
+for file in driver.stet firmware.stet; do
+  sed -n "/^\`\`\`stet file=$file\$/,/^\`\`\`\$/p" "$package/README.md" | sed '1d;$d' > $file
+done
+
+release_and_run -DIN_A_STATIC
+
+# This has the same driver, and a card in a local variable.
 cat > firmware.stet <<END
 import cards/hybridflash { Mapping, Refusal, Report, WrongCard, WrongChip }
-import cards/hybridflash/flash { Address, Flash, Geometry, Spare }
-
-// The host provides this.
-pub port Nand {
-  geometry() readonly -> Geometry
-  read(address: Address, edit buffer: [u8]) readonly
-  is_programmed(address: Address) readonly -> Bool
-  read_spare(address: Address) readonly -> Spare
-  program(address: Address, contents: [u8], spare: Spare)
-  copy_page(source: Address, target: Address, spare: Spare)
-  erase(block: Size)
-}
-
-type Driver {}
-
-Driver is Flash {
-  fn geometry(self) -> Geometry { Nand.geometry() }
-  fn read(self, address: Address, edit buffer: [u8]) { Nand.read(address, edit buffer) }
-  fn is_programmed(self, address: Address) -> Bool { Nand.is_programmed(address) }
-  fn read_spare(self, address: Address) -> Spare { Nand.read_spare(address) }
-  fn program(self, to: Address, contents: [u8], spare: Spare) { Nand.program(to, contents, spare) }
-  fn copy_page(self, from: Address, to: Address, spare: Spare) { Nand.copy_page(from, to, spare) }
-  fn erase(self, block: Size) { Nand.erase(block) }
-}
+import cards/hybridflash/flash { Flash }
+import ./driver { Driver }
 
 // Mounts the card, writes a sector and reads it back.
 export fn store(sector: Int, edit buffer: [u8]) fails WrongChip | WrongCard | Refusal {
@@ -51,9 +47,4 @@ export fn store(sector: Int, edit buffer: [u8]) fails WrongChip | WrongCard | Re
 }
 END
 
-stet release firmware.stet --lib c -o out
-
-# Binding a symbol on its first call would take stack too.
-cc -O2 -iquote out "$package/test/firmware.c" out/firmware_rt.c out/libfirmware.a \
-  -pthread -Wl,-z,now -o host
-./host
+release_and_run
