@@ -1,5 +1,7 @@
 # Reviews
 
+Both bugs below have since been fixed, and `cut_power_after` no longer brings the power back. README.md now lists a driver's duties. The owner has settled that the other questions change nothing.
+
 ## 2027-01-07, after cleaning up was added
 One bug, in the limits on memory. I found no lost write, wrong read, wrong report or panic on a chip that behaves as README.md asks.
 
