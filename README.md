@@ -194,9 +194,11 @@ Call `clean_up(limit)` when the host is idle, with the number of copies that the
 
 A card needs its map and the larger of the two stacks, **whether it's a local variable or a field** of a record that a function returns, and also when a mount has a cut to finish. The stack is for x86-64, and leaves out the chip's driver and your own variables.
 
+**A small card in a local variable can take up to 384 bytes more.** That's one with at most 256 blocks, of fewer than 32 pages, whose calls the compiler may inline into your function. As a field, it keeps to the table.
+
 **Moving a card takes a second map on the stack,** so allow for the table's first row twice if you do that. The usual way is to assign a new card to a field through an `edit` parameter, as in `@card = Mapping<…>.mount(edit repair)`, since the old value has to survive a refusal. Putting one in a Box or a tuple moves it too, and so does returning one to C from an export that can fail. To avoid it, build the record around the call, as in `Device { card: Mapping<…>.mount(edit repair) }`, and for C, follow the example under "A driver in another language".
 
-No size is known to be over these limits. But they come from measuring, so **measure your own size** with `test/memory.sh BLOCKS PAGES LOGS`. It fails if the card is over them as a field or as a local variable.
+No other size is known to be over these limits. But they come from measuring, so **measure your own size** with `test/memory.sh BLOCKS PAGES LOGS`. It fails if the card is over them as a field or as a local variable.
 
 ## What's proved
 These hold of a formatted card after any sequence of calls. The claims are on `format`, `mount`, `read`, `write` and `clean_up` in hybridflash.stet, and in proved.stet. A log is *ordered* while it holds the start of one block in order, and nothing else. Any other log in use is *shared*.

@@ -7,9 +7,6 @@
 //
 // This file decides where each write goes, and which log is merged. layout.stet carries that out,
 // and mounting.stet rebuilds the map from the chip.
-//
-// The calls that need scratch space are never inlined. Their caller would keep that space for as
-// long as it ran, so a card would need the sum of their stacks, and not just the largest.
 
 pub module
 
@@ -18,7 +15,6 @@ pub module
 // those. proved.stet shows that no call of `panic` is reached.
 must only panic explicitly
 
-import hint
 import ./chip { Chip, Contents, is_reading_of, questions }
 import ./flash { Flash }
 import ./layout { Layout, cheapest_spoils_no_order, one_log_fewer, one_ordered_log_each }
@@ -161,7 +157,6 @@ pub fn Mapping.format<blocks, pages, logs>() -> Mapping<blocks, pages, logs> fai
     every sector in 0..blocks * pages { result.latest_write(sector) is none }
   }
 
-  hint.no_inline()
   sector_size = check_chip<blocks, pages, logs>()
   Mapping { sector_size, layout: Layout<blocks, pages, logs>.format() }
 }
@@ -208,7 +203,6 @@ pub fn Mapping.mount<blocks, pages, logs>(edit repair: Report) -> Mapping<blocks
   claim Flash.geometry.calls.size == 1 and questions() <= pages * (2 * blocks + 9 * logs + 5)
   claim terminates
 
-  hint.no_inline()
   sector_size = check_chip<blocks, pages, logs>()
   Mapping { sector_size, layout: Layout<blocks, pages, logs>.mount(edit repair) }
 }
@@ -326,7 +320,6 @@ pub fn Mapping.write<blocks, pages, logs>(edit self, sector: Int, contents: [u8]
   claim if succeeds { result.copies <= pages * pages }
   claim terminates
 
-  hint.no_inline()
   @check_request(sector, contents.size)
 
   proof one_ordered_log_each(@layout)
@@ -397,7 +390,6 @@ pub fn Mapping.clean_up<blocks, pages, logs>(edit self, limit: CopyLimit) -> Cle
   claim if @chip_is_truthful() { @keeps_runs_of(old self) }
   claim terminates
 
-  hint.no_inline()
   var emptied = 0, copies = 0, erasures = 0
 
   // A merge can make the other logs cheaper, so they're compared again after each.

@@ -55,11 +55,18 @@ END
   remount_stack=$((stack - deepest + ${remount:?}))
 }
 
-# Sets $in_local, which counts the map. This needs a library of its own, since the compiler lays out
-# a type differently once C can see it.
+# Prints the stack of a library whose one function is on standard input. It has to be alone, since
+# that's when most is inlined, and since a type is laid out differently once C can see it.
+stack_alone() {
+  cat > tmp/memory/local.stet
+  stet build tmp/memory/local.stet --lib c -o tmp/memory/local >&2 || return
+  sed -n 's/^#define local_stet_own_stack //p' tmp/memory/local/local.h
+}
+
+# Sets $in_local, which counts the map.
 measure_local() {
-  cat > tmp/memory/local.stet <<END
-import ../../hybridflash { CopyLimit, Mapping, Refusal, Report, WrongCard, WrongChip }
+  mounted=$(stack_alone <<END
+import ../../hybridflash { Mapping, Refusal, Report, WrongCard, WrongChip }
 
 export fn store(sector: Int, edit buffer: [u8]) fails WrongChip | WrongCard | Refusal {
   var repair = Report {}
@@ -67,6 +74,11 @@ export fn store(sector: Int, edit buffer: [u8]) fails WrongChip | WrongCard | Re
   _ = card.write(sector, buffer)
   card.read(sector, edit buffer)
 }
+END
+  )
+
+  formatted=$(stack_alone <<END
+import ../../hybridflash { CopyLimit, Mapping, Refusal, WrongChip }
 
 export fn start_afresh(sector: Int, contents: [u8], limit: CopyLimit) fails WrongChip | Refusal {
   var card = Mapping<$blocks, $pages, $logs>.format()
@@ -74,8 +86,9 @@ export fn start_afresh(sector: Int, contents: [u8], limit: CopyLimit) fails Wron
   _ = card.clean_up(limit)
 }
 END
-  stet build tmp/memory/local.stet --lib c -o tmp/memory/local
-  in_local=$(sed -n 's/^#define local_stet_own_stack //p' tmp/memory/local/local.h)
+  )
+
+  in_local=$((${mounted:?} > ${formatted:?} ? mounted : formatted))
 }
 
 # Fails unless the last size is within these limits, on its map, its two stacks and its whole.
@@ -94,13 +107,14 @@ measure() {
   map_limit=$((4 * blocks + blocks / 8 + logs * (4 * pages + 4) + 48))
   use_limit=$((6 * pages + blocks / 8 + 1280))
   mount_limit=$((10 * pages + (blocks + 2 * logs) / 8 + 1280))
-  local_limit=$((map_limit + mount_limit))
+  remount_limit=$((map_limit + mount_limit))
+  local_limit=$((map_limit + mount_limit + (blocks <= 256 && pages < 32 ? 384 : 0)))
   echo "Mapping<$blocks, $pages, $logs> as a field: map $map of $map_limit," \
     "stack $use_stack of $use_limit, mounting $mount_stack of $mount_limit," \
-    "mounting over another card $remount_stack of $local_limit." \
+    "mounting over another card $remount_stack of $remount_limit." \
     "In a local variable: $in_local of $local_limit."
   within $map_limit $use_limit $mount_limit $local_limit
-  [ "$remount_stack" -le "$local_limit" ]
+  [ "$remount_stack" -le "$remount_limit" ]
 }
 
 if [ $# -gt 0 ]; then
@@ -142,5 +156,9 @@ measure 1 255 32
 measure 7 8 16
 measure 15 16 16
 
-# The calls of a card this small could be inlined into its owner, where their frames would add up.
+# The calls of a small card are inlined into its owner, where their frames add up. The first of
+# these is the worst that's been found, and the last two are just too large to be allowed for that.
+measure 64 16 1
 measure 100 16 1
+measure 257 16 1
+measure 64 32 1
