@@ -54,6 +54,12 @@ pub fn Card.cut_power_after<blocks, pages, logs>(edit self, changes: Size) {
   @chip.cut_power_after(changes)
 }
 
+// Starts a format, and cuts the power after some erasures.
+pub fn Card.cut_format<blocks, pages, logs>(edit self, erasures: Size) {
+  @cut_power_after(erasures)
+  with Flash = edit @chip { _ = Mapping<blocks, pages, logs>.format() }
+}
+
 // Restores the power, starts a mount, and cuts it after some changes. Returns true if it made them
 // all.
 pub fn Card.cut_mount<blocks, pages, logs>(edit self, changes: Size) -> Bool {

@@ -40,6 +40,14 @@ test "a log that's too costly is left for the next cleanup" {
   expect card.clean_up(8) == Cleanup { emptied: 1, copies: 8, erasures: 3 }
 }
 
+test "of two logs that cost the same, the first is emptied" {
+  var card = full_card()
+  card.absorb([8, 4])
+  expect card.clean_up(3) == Cleanup { emptied: 1, copies: 3, erasures: 1, still_in_use: 1 }
+  card.absorb([5, 6])
+  expect card.write(7) == promoted
+}
+
 test "a limit of 0 empties a log whose pages have all been superseded" {
   var card = full_card()
   card.absorb([5, 4, 5, 6])

@@ -42,6 +42,15 @@ test "a mount finishes only the block that was being gathered" {
   expect card.write(3) == Report { merge: :gathered, copies: 8, erasures: 3 }
 }
 
+test "a cut between two blocks of a gathering leaves the mount nothing to do" {
+  var card = card_due_for_gathering()
+  earlier = card.latest[3]
+  _ = card.cut_write(3, 5)
+  expect card.mount() == Report {}
+  expect card.latest[3] == earlier and card.reads_back()
+  expect card.write(3) == Report { merge: :gathered, copies: 12, erasures: 4 }
+}
+
 test "mounts that are each cut after one change finish the move between them" {
   var card = card_due_for_gathering()
   _ = card.cut_write(3, 1)
@@ -112,6 +121,22 @@ test "a mount that's refused leaves an unfinished merge alone" {
   expect card.chip.work == before and repair == Report {}
 }
 
+test "a format that's cut after one erasure loses just the first block" {
+  var card = full_card()
+  earlier = card.latest
+  card.cut_format(1)
+  expect card.mount() == Report {}
+  card.accept_contents()
+  expect card.latest[..4] == [erased; 4] and card.latest[4..] == earlier[4..]
+}
+
+test "a format that's cut is refused if a log has a sector whose home it erased" {
+  var card = full_card()
+  card.absorb([1])
+  card.cut_format(1)
+  expect card.mount() fails WrongCard {}
+}
+
 // Uses a card, cuts its last write, and then cuts a format after some erasures.
 fn half_formatted(seed: Int, erasures: Size) -> Card<4, 4, 3> {
   var card = Card<4, 4, 3>.new(), rng = random.new(seed)
@@ -119,8 +144,7 @@ fn half_formatted(seed: Int, erasures: Size) -> Card<4, 4, 3> {
   _ = card.cut_write(rng.below(16), rng.below(5))
 
   card.chip.restore_power()
-  card.cut_power_after(erasures)
-  with Flash = edit card.chip { _ = Mapping<4, 4, 3>.format() }
+  card.cut_format(erasures)
   card.chip.restore_power()
   card
 }

@@ -134,6 +134,13 @@ test "a block's first sector gets a log of its own, even if that takes a merge" 
   expect card.reads_back()
 }
 
+test "a first sector that's in a log already joins a log of one page" {
+  var card = full_card()
+  card.absorb([0, 0, 1, 2, 4, 0, 5, 6])
+  expect card.write(7) == gathered(copies: 4, erasures: 2)
+  expect card.reads_back()
+}
+
 test "a first sector that's rewritten all the time is never copied" {
   var card = full_card()
   before = card.chip.work

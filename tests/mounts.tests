@@ -102,6 +102,19 @@ test "a mount with other sizes is refused, and changes nothing" {
   expect card.reads_back()
 }
 
+test "a mount with too few blocks to reach any write gives a blank card, and changes nothing" {
+  var large = Card<16, 4, 2>.new(), small = Card<4, 4, 2>.new()
+  large.absorb([40])
+
+  small.chip = large.chip
+  small.restart()
+  expect small.mapping.sector_count() == 16 and small.reads_back()
+
+  large.chip = small.chip
+  large.restart()
+  expect large.reads_back()
+}
+
 test "one page that something else wrote is enough for a refusal, wherever it is" {
   var chip = chip_of(7), repair = Report {}
   byte: u8 = each(0, 0xff, 1)

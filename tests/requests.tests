@@ -1,7 +1,7 @@
 // Formatting, reading and writing, and the requests that are refused.
 
 import ../flash { Address, Flash, Geometry }
-import ../hybridflash { Mapping, WrongChip }
+import ../hybridflash { Mapping, Report, WrongChip }
 import ../simulated { SimulatedFlash }
 import ./card { Card, sector_size }
 
@@ -54,6 +54,35 @@ test "a write of the wrong size is refused before it causes a merge" {
   }
 
   expect card.chip.work == before and card.reads_back()
+}
+
+test "a request that's wrong twice is refused for its sector" {
+  var card = Card<4, 4, 2>.new(), short = [u8(0); 3], refusals = List<Text>()
+  with Flash = edit card.chip {
+    _ = card.mapping.write(16, short) catch refusal { refusals.push("{refusal}") }
+    card.mapping.read(-1, edit short) catch refusal { refusals.push("{refusal}") }
+    _ = card.mapping.write(15, short) catch refusal { refusals.push("{refusal}") }
+    card.mapping.read(15, edit short) catch refusal { refusals.push("{refusal}") }
+  }
+
+  expect refusals == [
+    "there's no sector 16",
+    "there's no sector -1",
+    "a sector isn't 3 bytes long",
+    "a sector isn't 3 bytes long",
+  ]
+}
+
+test "a report, a wrong chip and a wrong card can be shown" with Flash = chip_of(19, 4) {
+  var mapping = Mapping<4, 4, 2>.format(), repair = Report {}, refusals = List<Text>()
+  expect "{mapping.write(0, [1, 2])}" == "no merge"
+
+  _ = Mapping<32, 4, 2>.format() catch refusal { refusals.push("{refusal}") }
+  _ = Mapping<5, 4, 2>.mount(edit repair) catch refusal { refusals.push("{refusal}") }
+  expect refusals == [
+    "the chip needs at least 35 blocks, of exactly 4 pages",
+    "the chip doesn't hold a card of these sizes",
+  ]
 }
 
 test "a sector of erased bytes is a write like any other" with Flash = chip_of(4, 4) {
