@@ -5,8 +5,8 @@
 // appended to one of a few log blocks, which are mapped page by page. Merging a log moves its
 // sectors back into position, and leaves it empty.
 //
-// This file decides where each write goes, and which log is merged. layout.stet carries that out,
-// and mounting.stet rebuilds the map from the chip.
+// This file decides where each write goes, and which log is merged. layout.stet has the map,
+// and names the files that carry those decisions out.
 
 pub module
 

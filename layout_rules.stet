@@ -291,6 +291,16 @@ spec fn Layout.lists_block<blocks, pages, logs>(
     }
 }
 
+// What the newest copy of a sector holds: its log page if it has one, or else its page at home.
+spec fn newest<blocks, pages>(
+  chip: Chip<blocks, pages>,
+  newer: LogPage?,
+  home: u16,
+  page: Int,
+) -> Contents {
+  if newer is some(at) { chip.at(at.home, at.page) } else { chip.at(home, page) }
+}
+
 // Whether a block of the chip is erased after its first pages, and has nothing else that's needed.
 spec fn Layout.can_be_home<blocks, pages, logs>(self, block: Size, home: u16, size: Size) -> Bool {
   require block < blocks, size <= pages
