@@ -105,7 +105,7 @@ fn Layout.gather<blocks, pages, logs>(edit self, log: Size) -> Report {
 
     // Moving a block supersedes its other pages in this log, so no block is moved twice.
     sector = @log_blocks[log].sector_at(page) else continue
-    copies += @move_to_spare(on_card<blocks>(sector / pages))
+    copies += @gather_block(on_card<blocks>(sector / pages))
     moved += 1
   }
 
@@ -129,8 +129,8 @@ inline fn Layout.erase_log<blocks, pages, logs>(edit self, log: Size) {
   proof stays_in_a_log(old self, self, -1)
 }
 
-// Returns the number of copies.
-inline fn Layout.move_to_spare<blocks, pages, logs>(edit self, block: Size) -> u8 {
+// Moves the whole of one block for `gather`. Returns the number of copies.
+inline fn Layout.gather_block<blocks, pages, logs>(edit self, block: Size) -> u8 {
   require block < blocks
   proved require @is_valid()
   claim @is_valid() and @has_given_up(block, old self)
@@ -139,12 +139,26 @@ inline fn Layout.move_to_spare<blocks, pages, logs>(edit self, block: Size) -> u
   claim if @chip.is_truthful { result == count_written(@latest[block]) }
   claim @has_same_writes(old self)
 
+  copies = @move_to_spare(block, 0)
+  prove @keeps_latest()
+  copies
+}
+
+// Moves a block to the spare, as `move_block` does, and makes its old home the spare.
+inline fn Layout.move_to_spare<blocks, pages, logs>(
+  edit self,
+  block: Size,
+  first_missing: Size,
+) -> u8 {
+  require block < blocks
+  proved require first_missing <= @logical_blocks[block].extent, @is_consistent()
+  proved require @can_be_home(block, @spare, first_missing)
+
   old_home = @logical_blocks[block].home
-  copies = @move_block(block, @spare, 0)
+  copies = @move_block(block, @spare, first_missing)
   spec moved = self
   @spare = old_home
   proof stays_in_a_log(moved, self, -1)
-  prove @keeps_latest()
   copies
 }
 

@@ -309,17 +309,12 @@ fn Layout.finish_move<blocks, pages, logs>(
   claim Flash.copy_page.calls.size == result.copies and Flash.erase.calls.size == result.erasures
   claim result.copies < pages and result.erasures == 1 and questions() <= pages
 
-  block = found.first.block
-  old_home = @logical_blocks[block].home
-
   // An ordered log may have sectors that are past the end of those at home.
+  block = found.first.block
   @logical_blocks[block].extent = max(@logical_blocks[block].extent, found.extent)
   proof stays_in_a_log(old self, self, -1)
   prove @is_consistent()
-  copies = @move_block(block, @spare, found.extent)
-  spec moved = self
-  @spare = old_home
-  proof stays_in_a_log(moved, self, -1)
+  copies = @move_to_spare(block, found.extent)
   @recount(found, copies)
   Report { merge: found.interrupted_merge(), copies, erasures: 1 }
 }
