@@ -176,6 +176,26 @@ pub spec fn Layout.has_one_more_write<blocks, pages, logs>(
   }
 }
 
+// What `has_one_more_write` says of the sectors, but by block and position. Proofs about homes need
+// it in this form.
+spec fn Layout.has_noted<blocks, pages, logs>(
+  self,
+  sector: Int,
+  contents: [u8],
+  before: Layout<blocks, pages, logs>,
+) -> Bool {
+  every block in 0..blocks {
+    every position in 0..pages {
+      @latest[block][position]
+        == if block * pages + position == sector {
+          contents
+        } else {
+          before.latest[block][position]
+        }
+    }
+  }
+}
+
 // Whether a log's next page has been mapped to a sector, in place of any page that had it before.
 spec fn Layout.has_mapped<blocks, pages, logs>(
   self,
@@ -264,6 +284,15 @@ pub spec fn Layout.has_same_writes<blocks, pages, logs>(
   before: Layout<blocks, pages, logs>,
 ) -> Bool {
   @latest == before.latest and (before.chip.is_truthful or not @chip.is_truthful)
+}
+
+spec fn Layout.has_same_homes<blocks, pages, logs>(
+  self,
+  before: Layout<blocks, pages, logs>,
+) -> Bool {
+  (every block in 0..blocks {
+    @logical_blocks[block].home == before.logical_blocks[block].home
+  }) and every log in 0..logs { @log_blocks[log].home == before.log_blocks[log].home }
 }
 
 // Whether a page of a log has a sector.
@@ -373,6 +402,31 @@ proof fn joins_a_log<blocks, pages, logs>(
   }
 
   prove after.log_blocks[log].sector_at(before.log_blocks[log].size) == sector
+}
+
+// No write is lost when a sector's new contents are in a log's next page, and the tables say so.
+// That page may have just been programmed, or a mount may have found it.
+proof fn log_write_keeps_latest<blocks, pages, logs>(
+  before: Layout<blocks, pages, logs>,
+  after: Layout<blocks, pages, logs>,
+  log: Size,
+  sector: Size,
+  contents: [u8],
+) {
+  require log < logs, sector < blocks * pages
+
+  spec was = before.log_blocks[log]
+
+  require before.is_consistent(), not was.is_full(), after.has_same_homes(before)
+  require after.has_mapped(log, sector, before), after.has_one_more_write(sector, contents, before)
+  require after.has_noted(sector, contents, before), after.chip.at(was.home, was.size) == contents
+  require after.chip.has_only_changed(was.home, was.size, was.size + 1, before.chip)
+
+  claim after.keeps_latest()
+
+  joins_a_log(before, after, log, sector)
+  prove if after.chip.is_truthful { after.logs_have_latest() }
+  prove if after.chip.is_truthful { after.homes_have_the_rest() }
 }
 
 proof fn newest_is_latest<blocks, pages, logs>(

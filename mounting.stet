@@ -278,7 +278,9 @@ inline fn Layout.skip_page<blocks, pages, logs>(edit self, log: Size) {
   proof stays_in_a_log(old self, self, -1)
 }
 
-// Does all that `append` does, for a page that's on the chip already.
+// Maps a page that's on the chip already, by the two steps that `append` takes before and after it
+// programs one. To share them as one step, a write would have to search the logs twice, or else
+// take more stack.
 inline fn Layout.keep_page<blocks, pages, logs>(
   edit self,
   log: Size,
@@ -293,9 +295,7 @@ inline fn Layout.keep_page<blocks, pages, logs>(
 
   _ = @map_to_log(log, sector)
   @note_write(sector, unseen, is_first)
-  proof joins_a_log(old self, self, log, sector)
-  prove if @chip.is_truthful { @logs_have_latest() }
-  prove if @chip.is_truthful { @homes_have_the_rest() }
+  proof log_write_keeps_latest(old self, self, log, sector, unseen)
 }
 
 // Carries on moving a block to the new home that's standing in as the spare. If that was a log, the

@@ -39,9 +39,7 @@ pub fn Layout.append<blocks, pages, logs>(edit self, log: Size, sector: Size, co
   address = Address { block: @log_blocks[log].home, page: @log_blocks[log].size - 1 }
   @chip.program(address, contents, tag)
   @note_write(sector, contents, is_first)
-  proof joins_a_log(old self, self, log, sector)
-  prove if @chip.is_truthful { @logs_have_latest() }
-  prove if @chip.is_truthful { @homes_have_the_rest() }
+  proof log_write_keeps_latest(old self, self, log, sector, contents)
 }
 
 // Returns the spare bytes for a page of a block that's newer than all those before it.
@@ -90,16 +88,7 @@ inline fn Layout.note_write<blocks, pages, logs>(
         == max(before.extent, if block == sector / pages { sector % pages + 1 } else { 0 })
   }
 
-  claim every block in 0..blocks {
-    every position in 0..pages {
-      @latest[block][position]
-        == if block * pages + position == sector {
-          contents
-        } else {
-          (old @latest)[block][position]
-        }
-    }
-  }
+  claim @has_noted(sector, contents, old self)
 
   block = sector / pages
   position = sector % pages
