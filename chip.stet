@@ -9,7 +9,8 @@ import ./flash { Address, Flash, Spare, erased_byte }
 // What a page was programmed with, or none if it's erased.
 pub type Contents = List<u8>?
 
-// Stands for whatever a page held before the card was mounted. The model can't know that.
+// Stands for the contents of a programmed page, where the model can't know them: whatever it held
+// before the card was mounted, or what a copy of an erased page gave it.
 pub const unseen: List<u8> = []
 
 pub spec fn count_written(sectors: [Contents]) -> Int {
@@ -64,6 +65,17 @@ pub spec fn Chip.at<blocks, pages>(self, block: Int, page: Int) -> Contents {
   if 0 <= block < blocks and 0 <= page < pages { @contents[block][page] } else { none }
 }
 
+// The model's contents, with one page changed.
+spec fn Chip.contents_with<blocks, pages>(
+  self,
+  address: Address,
+  held: Contents,
+) -> [[Contents; pages]; blocks] {
+  require address.block < blocks, address.page < pages
+
+  @contents.with_item_at(address.block, @contents[address.block].with_item_at(address.page, held))
+}
+
 // Whether a page, and all that come after it in its block, are erased.
 pub spec fn Chip.is_erased_from<blocks, pages>(self, block: Int, first: Int) -> Bool {
   every page in first..pages { @at(block, page) is none }
@@ -72,6 +84,12 @@ pub spec fn Chip.is_erased_from<blocks, pages>(self, block: Int, first: Int) -> 
 // No page is programmed twice between erasures, or after a later page of its block.
 pub spec fn Chip.may_program<blocks, pages>(self, address: Address) -> Bool {
   address.block < blocks and address.page < pages and @is_erased_from(address.block, address.page)
+}
+
+pub spec fn Chip.has_same_pages<blocks, pages>(self, before: Chip<blocks, pages>) -> Bool {
+  every block in 0..blocks {
+    every page in 0..pages { @at(block, page) == before.at(block, page) }
+  }
 }
 
 // Whether it's as it was before, but for the pages `first..end` of one block.
@@ -138,12 +156,7 @@ pub fn Chip.discover<blocks, pages>(edit self, address: Address) -> Bool {
   claim @is_truthful == old @is_truthful
 
   answer = Flash.is_programmed(address)
-  @contents = proof_only(
-    @contents.with_item_at(
-      address.block,
-      @contents[address.block].with_item_at(address.page, if answer { unseen } else { none }),
-    )
-  )
+  @contents = proof_only(@contents_with(address, if answer { unseen } else { none }))
   answer
 }
 
@@ -175,30 +188,22 @@ pub fn Chip.program<blocks, pages>(edit self, address: Address, contents: [u8], 
   claim @has_only_changed(address.block, address.page, address.page + 1, old self)
 
   Flash.program(address, contents, spare)
-  @contents = proof_only(
-    @contents.with_item_at(
-      address.block,
-      @contents[address.block].with_item_at(address.page, contents),
-    )
-  )
+  @contents = proof_only(@contents_with(address, contents))
 }
 
+// The source can only be erased if the chip has given a wrong answer. The target is used up even
+// then, so the model takes it to be programmed, with contents that it hasn't seen.
 pub fn Chip.copy_page<blocks, pages>(edit self, source: Address, target: Address, spare: Spare) {
   proved require @may_program(target)
   proved require source.block < blocks and source.page < pages
   proved require if @is_truthful { @at(source.block, source.page) is not none }
   claim Flash.copy_page.calls.size == 1 and Flash.copy_page(source, target, spare) called
-  claim @at(target.block, target.page) == ((old self).at(source.block, source.page) else [])
+  claim @at(target.block, target.page) == ((old self).at(source.block, source.page) else unseen)
   claim @has_only_changed(target.block, target.page, target.page + 1, old self)
   claim @is_truthful == old @is_truthful
 
   Flash.copy_page(source, target, spare)
-  @contents = proof_only(
-    @contents.with_item_at(
-      target.block,
-      @contents[target.block].with_item_at(target.page, @at(source.block, source.page) else []),
-    )
-  )
+  @contents = proof_only(@contents_with(target, @at(source.block, source.page) else unseen))
 }
 
 pub fn Chip.erase<blocks, pages>(edit self, block: Size) {

@@ -366,11 +366,32 @@ spec fn Layout.keeps_latest_outside<blocks, pages, logs>(self, moved: Int) -> Bo
   }
 }
 
-// A sector stays in its log unless its block is the one that moves, which is -1 if none does.
-proof fn stays_in_a_log<blocks, pages, logs>(
+// Each sector that was in a log still is, after a step that maps no page and supersedes none. The
+// prover has to be told, since `is_in_a_log` is opaque.
+proof fn all_stay_in_logs<blocks, pages, logs>(
   before: Layout<blocks, pages, logs>,
   after: Layout<blocks, pages, logs>,
-  moved: Int,
+) {
+  require every log in 0..logs {
+    every page in 0..pages {
+      after.log_blocks[log].sector_at(page) == before.log_blocks[log].sector_at(page)
+    }
+  }
+
+  claim every block in 0..blocks {
+    every position in 0..pages {
+      if before.is_in_a_log(block * pages + position) {
+        after.is_in_a_log(block * pages + position)
+      }
+    }
+  }
+}
+
+// When a block moves, each sector of another block that was in a log still is.
+proof fn others_stay_in_logs<blocks, pages, logs>(
+  before: Layout<blocks, pages, logs>,
+  after: Layout<blocks, pages, logs>,
+  moved: Size,
 ) {
   require every log in 0..logs {
     every page in 0..pages {

@@ -72,7 +72,7 @@ inline fn Layout.complete<blocks, pages, logs>(edit self, log: Size, block: Size
   copies = @move_block(block, @log_blocks[log].home, @log_blocks[log].size)
   spec moved = self
   @log_blocks[log].reset(old_home)
-  proof stays_in_a_log(moved, self, -1)
+  proof all_stay_in_logs(moved, self)
   prove @keeps_latest()
   Report { merge, copies, erasures: 1 }
 }
@@ -126,7 +126,7 @@ inline fn Layout.erase_log<blocks, pages, logs>(edit self, log: Size) {
   home = @log_blocks[log].home
   @chip.erase(home)
   @log_blocks[log].reset(home)
-  proof stays_in_a_log(old self, self, -1)
+  proof all_stay_in_logs(old self, self)
 }
 
 // Moves the whole of one block for `gather`. Returns the number of copies.
@@ -158,7 +158,7 @@ inline fn Layout.move_to_spare<blocks, pages, logs>(
   copies = @move_block(block, @spare, first_missing)
   spec moved = self
   @spare = old_home
-  proof stays_in_a_log(moved, self, -1)
+  proof all_stay_in_logs(moved, self)
   copies
 }
 
@@ -221,7 +221,7 @@ fn Layout.move_block<blocks, pages, logs>(
   @logical_blocks[block].home = new_home
   @logged.remove(block)
   @chip.erase(old_home)
-  proof stays_in_a_log(old self, self, block)
+  proof others_stay_in_logs(old self, self, block)
 
   // The rest only guides the prover. First, the new home has the block's latest writes: those up to
   // its extent were copied, and the pages after that are erased, as their sectors have had none.

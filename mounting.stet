@@ -38,7 +38,7 @@ pub fn Layout.mount<blocks, pages, logs>(edit repair: Report) -> Layout<blocks, 
   }
 
   for home in 0..blocks + logs + 1 {
-    invariant layout.agrees_with(findings, 0, 0) and layout.has_searched(findings, home)
+    invariant layout.agrees_with(findings) and layout.has_searched(findings, home)
     invariant questions() <= 2 * pages * (home + findings.others())
 
     layout.find_role(edit findings, u16(home))
@@ -65,10 +65,8 @@ fn Layout.find_role<blocks, pages, logs>(
   home: u16,
 ) fails WrongCard {
   require home <= blocks + logs
-  proved require @agrees_with(findings, 0, 0), @has_searched(findings, home)
-  claim if succeeds {
-    @agrees_with(findings, 0, 0) and @has_searched(findings, home + 1)
-  }
+  proved require @agrees_with(findings), @has_searched(findings, home)
+  claim if succeeds { @agrees_with(findings) and @has_searched(findings, home + 1) }
 
   claim questions() <= 4 * pages
   claim if succeeds {
@@ -77,7 +75,7 @@ fn Layout.find_role<blocks, pages, logs>(
 
   found = survey<blocks, pages, logs>(edit @chip, home) else return
   @next_stamp = max(@next_stamp, stamp_after(found.newest))
-  prove @agrees_with(findings, 0, 0)
+  prove @agrees_with(findings)
   if not found.is_in_position { return @place_other(edit findings, home, found) }
 
   block = found.first.block
@@ -86,7 +84,7 @@ fn Layout.find_role<blocks, pages, logs>(
   // There's no RAM to keep each home's stamp, so the one that was found earlier is read again.
   rival_home = @take_back_home(edit findings, block)
   rival = survey<blocks, pages, logs>(edit @chip, rival_home) else fail WrongCard {}
-  prove @agrees_with(findings, 0, 0)
+  prove @agrees_with(findings)
   if found.first.stamp < rival.first.stamp {
     @place_home(edit findings, block, home, found)
     @place_other(edit findings, rival_home, rival)
@@ -105,9 +103,9 @@ fn Layout.place_home<blocks, pages, logs>(
   found: Survey<blocks, pages, logs>,
 ) {
   require block < blocks, home <= blocks + logs
-  proved require @agrees_with(findings, 0, 0), not findings.taken.has(home)
+  proved require @agrees_with(findings), not findings.taken.has(home)
   proved require found.describes(@chip, home)
-  claim @agrees_with(findings, 0, 0) and findings.has_only_taken(home, old findings)
+  claim @agrees_with(findings) and findings.has_only_taken(home, old findings)
 
   findings.taken.add(home)
   @logical_blocks[block] = LogicalBlock { home, extent: found.extent, written: found.count }
@@ -121,9 +119,9 @@ fn Layout.take_back_home<blocks, pages, logs>(
   block: Size,
 ) -> u16 {
   require block < blocks
-  proved require @agrees_with(findings, 0, 0), @logical_blocks[block].extent > 0
+  proved require @agrees_with(findings), @logical_blocks[block].extent > 0
   claim result <= blocks + logs and not findings.taken.has(result)
-  claim @agrees_with(findings, 0, 0) and (old findings).has_only_taken(result, findings)
+  claim @agrees_with(findings) and (old findings).has_only_taken(result, findings)
 
   home = u16(on_card<blocks + logs + 1>(@logical_blocks[block].home))
   findings.taken.remove(home)
@@ -140,10 +138,10 @@ fn Layout.place_other<blocks, pages, logs>(
   found: Survey<blocks, pages, logs>,
 ) fails WrongCard {
   require home <= blocks + logs
-  proved require @agrees_with(findings, 0, 0), not findings.taken.has(home)
+  proved require @agrees_with(findings), not findings.taken.has(home)
   proved require found.describes(@chip, home)
   claim if succeeds {
-    @agrees_with(findings, 0, 0) and findings.has_only_taken(home, old findings)
+    @agrees_with(findings) and findings.has_only_taken(home, old findings)
   }
 
   claim if succeeds { findings.others() == (old findings).others() + 1 }
@@ -167,14 +165,15 @@ fn Layout.fill_other_roles<blocks, pages, logs>(
   edit self,
   edit findings: Findings<blocks, pages, logs>,
 ) fails WrongCard {
-  proved require @agrees_with(findings, 0, 0), @has_searched(findings, blocks + logs + 1)
+  proved require @agrees_with(findings), @has_searched(findings, blocks + logs + 1)
   claim if succeeds {
     @is_consistent() and @has_replayed(0) and @spare_has(findings.unfinished)
   }
 
   var home: u16 = 0
   for block in 0..blocks {
-    invariant @agrees_with(findings, block, 0) and @has_searched(findings, blocks + logs + 1)
+    invariant @agrees_while_filling(findings, filled_blocks: block, filled_logs: 0)
+    invariant @has_searched(findings, blocks + logs + 1)
 
     if @logical_blocks[block].extent == 0 {
       home = findings.take_erased(home)
@@ -183,7 +182,8 @@ fn Layout.fill_other_roles<blocks, pages, logs>(
   }
 
   for log in 0..logs {
-    invariant @agrees_with(findings, blocks, log) and @has_searched(findings, blocks + logs + 1)
+    invariant @agrees_while_filling(findings, filled_blocks: blocks, filled_logs: log)
+    invariant @has_searched(findings, blocks + logs + 1)
 
     if not findings.logs_in_use.has(log) {
       home = findings.take_erased(home)
@@ -275,7 +275,7 @@ inline fn Layout.skip_page<blocks, pages, logs>(edit self, log: Size) {
   claim @is_consistent() and @has_one_more_page(log, old self)
 
   @log_blocks[log].skip()
-  proof stays_in_a_log(old self, self, -1)
+  proof all_stay_in_logs(old self, self)
 }
 
 // Maps a page that's on the chip already, by the two steps that `append` takes before and after it
@@ -312,7 +312,7 @@ fn Layout.finish_move<blocks, pages, logs>(
   // An ordered log may have sectors that are past the end of those at home.
   block = found.first.block
   @logical_blocks[block].extent = max(@logical_blocks[block].extent, found.extent)
-  proof stays_in_a_log(old self, self, -1)
+  proof all_stay_in_logs(old self, self)
   prove @is_consistent()
   copies = @move_to_spare(block, found.extent)
   @recount(found, copies)
@@ -345,7 +345,7 @@ inline fn Layout.recount<blocks, pages, logs>(
   if written > pages { panic("a block has more sectors than pages") }
   @logical_blocks[found.first.block].written = u8(written)
   @latest = proof_only(@latest.with_item_at(block, finished(found, @latest[block])))
-  proof stays_in_a_log(old self, self, -1)
+  proof all_stay_in_logs(old self, self)
   prove @counts_are_right()
   prove if @chip.is_truthful { @logs_have_latest() }
   prove if @chip.is_truthful { @has_sectors(home, block, 0, pages) }

@@ -3,11 +3,19 @@
 part of layout
 
 // Whether the blocks that have been given a role are all different, and hold what the tables say.
-// The first `filled` logical blocks and `filled_logs` logs have a home even if they're blank.
+// Blank logical blocks and empty logs have no homes yet.
 spec fn Layout.agrees_with<blocks, pages, logs>(
   self,
   findings: Findings<blocks, pages, logs>,
-  filled: Int,
+) -> Bool {
+  @agrees_while_filling(findings, filled_blocks: 0, filled_logs: 0)
+}
+
+// The same, once the first `filled_blocks` logical blocks and `filled_logs` logs all have homes.
+spec fn Layout.agrees_while_filling<blocks, pages, logs>(
+  self,
+  findings: Findings<blocks, pages, logs>,
+  filled_blocks: Int,
   filled_logs: Int,
 ) -> Bool {
   opaque
@@ -19,11 +27,13 @@ spec fn Layout.agrees_with<blocks, pages, logs>(
   })
     and (every block in 0..blocks {
       home = @logical_blocks[block].home
-      if @has_home(block, filled) {
+      if @has_home(block, filled_blocks) {
         findings.has_taken(home)
           and (findings.unfinished is none or home != @spare)
           and (every other in 0..blocks {
-            other == block or not @has_home(other, filled) or @logical_blocks[other].home != home
+            other == block
+              or not @has_home(other, filled_blocks)
+              or @logical_blocks[other].home != home
           })
           and (every log in 0..logs {
             not findings.has_log(log, filled_logs) or @log_blocks[log].home != home
@@ -124,7 +134,7 @@ spec fn Layout.has_one_more_page<blocks, pages, logs>(
   require log < logs
 
   @spare == before.spare
-    and @chip.has_only_changed(0, 0, 0, before.chip)
+    and @chip.has_same_pages(before.chip)
     and @log_blocks[log].home == before.log_blocks[log].home
     and @log_blocks[log].size == before.log_blocks[log].size + 1
     and every other in 0..logs {

@@ -23,7 +23,7 @@ pub fn Layout.write_at_home<blocks, pages, logs>(edit self, sector: Size, conten
   tag = @new_tag(sector / pages, none)
   @chip.program(@home_address(sector), contents, tag)
   @note_write(sector, contents, true)
-  proof stays_in_a_log(old self, self, -1)
+  proof all_stay_in_logs(old self, self)
 }
 
 pub fn Layout.append<blocks, pages, logs>(edit self, log: Size, sector: Size, contents: [u8]) {
