@@ -44,63 +44,68 @@ spec fn unseen_blocks<pages>(count: Size) -> List<[Contents; pages]> {
   range_list(0, count).map(_ => [unseen; pages])
 }
 
-pub fn all_erased<blocks, pages>() -> ProofOnly<[[Contents; pages]; blocks]> {
-  claim every block in 0..blocks {
+pub fn all_erased<count, pages>() -> ProofOnly<[[Contents; pages]; count]> {
+  claim every block in 0..count {
     every page in 0..pages { result[block][page] is none }
   }
 
-  // The prover would go through the items of `[[none; pages]; blocks]` one by one.
-  proof_only(erased_blocks<pages>(blocks))
+  // The prover would go through the items of `[[none; pages]; count]` one by one.
+  proof_only(erased_blocks<pages>(count))
 }
 
-// The chip's first `blocks` blocks.
-pub unique type Chip<blocks, pages> {
-  contents: ProofOnly<[[Contents; pages]; blocks]>,
+// The chip's first `chip_blocks` blocks: a home for each logical block and each log, and the spare.
+pub unique type Chip<chip_blocks, pages> {
+  contents: ProofOnly<[[Contents; pages]; chip_blocks]>,
 
   // Whether each answer from `Flash.is_programmed` has agreed with the model.
   pub readonly is_truthful: ProofOnly<Bool>,
 }
 
-pub spec fn Chip.at<blocks, pages>(self, block: Int, page: Int) -> Contents {
-  if 0 <= block < blocks and 0 <= page < pages { @contents[block][page] } else { none }
+pub spec fn Chip.at<chip_blocks, pages>(self, block: Int, page: Int) -> Contents {
+  if 0 <= block < chip_blocks and 0 <= page < pages { @contents[block][page] } else { none }
 }
 
 // The model's contents, with one page changed.
-spec fn Chip.contents_with<blocks, pages>(
+spec fn Chip.contents_with<chip_blocks, pages>(
   self,
   address: Address,
   held: Contents,
-) -> [[Contents; pages]; blocks] {
-  require address.block < blocks, address.page < pages
+) -> [[Contents; pages]; chip_blocks] {
+  require address.block < chip_blocks, address.page < pages
 
   @contents.with_item_at(address.block, @contents[address.block].with_item_at(address.page, held))
 }
 
 // Whether a page, and all that come after it in its block, are erased.
-pub spec fn Chip.is_erased_from<blocks, pages>(self, block: Int, first: Int) -> Bool {
+pub spec fn Chip.is_erased_from<chip_blocks, pages>(self, block: Int, first: Int) -> Bool {
   every page in first..pages { @at(block, page) is none }
 }
 
 // No page is programmed twice between erasures, or after a later page of its block.
-pub spec fn Chip.may_program<blocks, pages>(self, address: Address) -> Bool {
-  address.block < blocks and address.page < pages and @is_erased_from(address.block, address.page)
+pub spec fn Chip.may_program<chip_blocks, pages>(self, address: Address) -> Bool {
+  address.block < chip_blocks
+    and address.page < pages
+    and @is_erased_from(address.block, address.page)
 }
 
-pub spec fn Chip.has_same_pages<blocks, pages>(self, before: Chip<blocks, pages>) -> Bool {
-  every block in 0..blocks {
+pub spec fn Chip.has_same_pages<chip_blocks, pages>(
+  self,
+  before: Chip<chip_blocks, pages>,
+) -> Bool {
+  every block in 0..chip_blocks {
     every page in 0..pages { @at(block, page) == before.at(block, page) }
   }
 }
 
 // Whether it's as it was before, but for the pages `first..end` of one block.
-pub spec fn Chip.has_only_changed<blocks, pages>(
+pub spec fn Chip.has_only_changed<chip_blocks, pages>(
   self,
   changed: Int,
   first: Int,
   end: Int,
-  before: Chip<blocks, pages>,
+  before: Chip<chip_blocks, pages>,
 ) -> Bool {
-  every block in 0..blocks {
+  every block in 0..chip_blocks {
     every page in 0..pages {
       (block == changed and first <= page < end) or @at(block, page) == before.at(block, page)
     }
@@ -117,7 +122,7 @@ pub spec fn is_reading_of(contents: Contents, buffer: [u8]) -> Bool {
 }
 
 // Whether each read of this call has agreed with the model.
-pub spec fn Chip.has_read_truly<blocks, pages>(self) -> Bool {
+pub spec fn Chip.has_read_truly<chip_blocks, pages>(self) -> Bool {
   every Flash.read(address, buffer) returned _ {
     is_reading_of(@at(address.block, address.page), buffer)
   }
@@ -127,28 +132,29 @@ pub spec fn Chip.has_read_truly<blocks, pages>(self) -> Bool {
 pub spec fn questions() -> Int { Flash.is_programmed.calls.size + Flash.read_spare.calls.size }
 
 // Erases each block, whatever it held.
-pub fn Chip.format<blocks, pages>() -> Chip<blocks, pages> {
-  claim Flash.erase.calls.size == blocks and every block in 0..blocks { Flash.erase(block) called }
-  claim result.is_truthful and every block in 0..blocks { result.is_erased_from(block, 0) }
+pub fn Chip.format<chip_blocks, pages>() -> Chip<chip_blocks, pages> {
+  claim Flash.erase.calls.size == chip_blocks
+    and every block in 0..chip_blocks { Flash.erase(block) called }
+  claim result.is_truthful and every block in 0..chip_blocks { result.is_erased_from(block, 0) }
 
-  for block in 0..blocks { Flash.erase(block) }
+  for block in 0..chip_blocks { Flash.erase(block) }
 
-  Chip { contents: all_erased<blocks, pages>(), is_truthful: proof_only(true) }
+  Chip { contents: all_erased<chip_blocks, pages>(), is_truthful: proof_only(true) }
 }
 
 // A chip that may hold anything, so no page can be programmed until it's been found to be erased.
-pub fn Chip.unread<blocks, pages>() -> Chip<blocks, pages> {
+pub fn Chip.unread<chip_blocks, pages>() -> Chip<chip_blocks, pages> {
   claim result.is_truthful
-  claim every block in 0..blocks {
+  claim every block in 0..chip_blocks {
     every page in 0..pages { result.at(block, page) == unseen }
   }
 
-  Chip { contents: proof_only(unseen_blocks<pages>(blocks)), is_truthful: proof_only(true) }
+  Chip { contents: proof_only(unseen_blocks<pages>(chip_blocks)), is_truthful: proof_only(true) }
 }
 
 // Asks whether a page is programmed, and takes the chip's word for it.
-pub fn Chip.discover<blocks, pages>(edit self, address: Address) -> Bool {
-  proved require address.block < blocks and address.page < pages
+pub fn Chip.discover<chip_blocks, pages>(edit self, address: Address) -> Bool {
+  proved require address.block < chip_blocks and address.page < pages
   claim Flash.is_programmed.calls.size == 1
   claim any Flash.is_programmed(asked) returned answer { asked == address and answer == result }
   claim @at(address.block, address.page) == if result { unseen } else { none }
@@ -160,15 +166,15 @@ pub fn Chip.discover<blocks, pages>(edit self, address: Address) -> Bool {
   answer
 }
 
-pub fn Chip.read_spare<blocks, pages>(self, address: Address) -> Spare {
-  proved require address.block < blocks and address.page < pages
+pub fn Chip.read_spare<chip_blocks, pages>(self, address: Address) -> Spare {
+  proved require address.block < chip_blocks and address.page < pages
   claim Flash.read_spare.calls.size == 1 and Flash.read_spare(address) called
 
   Flash.read_spare(address)
 }
 
-pub fn Chip.is_programmed<blocks, pages>(edit self, address: Address) -> Bool {
-  proved require address.block < blocks and address.page < pages
+pub fn Chip.is_programmed<chip_blocks, pages>(edit self, address: Address) -> Bool {
+  proved require address.block < chip_blocks and address.page < pages
   claim Flash.is_programmed.calls.size == 1
   claim any Flash.is_programmed(asked) returned answer { asked == address and answer == result }
   claim @is_truthful
@@ -181,7 +187,7 @@ pub fn Chip.is_programmed<blocks, pages>(edit self, address: Address) -> Bool {
   answer
 }
 
-pub fn Chip.program<blocks, pages>(edit self, address: Address, contents: [u8], spare: Spare) {
+pub fn Chip.program<chip_blocks, pages>(edit self, address: Address, contents: [u8], spare: Spare) {
   proved require @may_program(address)
   claim Flash.program.calls.size == 1 and Flash.program(address, contents, spare) called
   claim @at(address.block, address.page) == contents and @is_truthful == old @is_truthful
@@ -193,9 +199,14 @@ pub fn Chip.program<blocks, pages>(edit self, address: Address, contents: [u8], 
 
 // The source can only be erased if the chip has given a wrong answer. The target is used up even
 // then, so the model takes it to be programmed, with contents that it hasn't seen.
-pub fn Chip.copy_page<blocks, pages>(edit self, source: Address, target: Address, spare: Spare) {
+pub fn Chip.copy_page<chip_blocks, pages>(
+  edit self,
+  source: Address,
+  target: Address,
+  spare: Spare,
+) {
   proved require @may_program(target)
-  proved require source.block < blocks and source.page < pages
+  proved require source.block < chip_blocks and source.page < pages
   proved require if @is_truthful { @at(source.block, source.page) is not none }
   claim Flash.copy_page.calls.size == 1 and Flash.copy_page(source, target, spare) called
   claim @at(target.block, target.page) == ((old self).at(source.block, source.page) else unseen)
@@ -206,8 +217,8 @@ pub fn Chip.copy_page<blocks, pages>(edit self, source: Address, target: Address
   @contents = proof_only(@contents_with(target, @at(source.block, source.page) else unseen))
 }
 
-pub fn Chip.erase<blocks, pages>(edit self, block: Size) {
-  proved require block < blocks
+pub fn Chip.erase<chip_blocks, pages>(edit self, block: Size) {
+  proved require block < chip_blocks
   claim Flash.erase.calls.size == 1 and Flash.erase(block) called
   claim @is_erased_from(block, 0) and @has_only_changed(block, 0, pages, old self)
   claim @is_truthful == old @is_truthful

@@ -403,7 +403,7 @@ pub fn Mapping.clean_up<blocks, pages, logs>(edit self, limit: CopyLimit) -> Cle
     invariant if @chip_is_truthful() { copies <= limit and @keeps_runs_of(old self) }
 
     log = @cheapest_log() else break
-    if @layout.copies_needed(log) > limit - copies { break }
+    if @layout.compute_copies_to_merge(log) > limit - copies { break }
 
     proof cheapest_spoils_no_order(@layout, log)
     spec before = @layout
@@ -487,17 +487,19 @@ fn Mapping.cheapest_log<blocks, pages, logs>(self) -> Size? {
   claim every log in 0..logs {
     if @is_in_use(log) {
       result is some(cheapest)
-        and @layout.copies_needed(cheapest) <= @layout.copies_needed(log)
+        and @layout.compute_copies_to_merge(cheapest) <= @layout.compute_copies_to_merge(log)
         and if @chip_is_truthful() { @copies_to_merge(cheapest) <= @copies_to_merge(log) }
     }
   }
 
   var cheapest: Size? = none, fewest = 0
   for log in 0..logs {
-    invariant if cheapest is some(found) { found < log and fewest == @layout.copies_needed(found) }
+    invariant if cheapest is some(found) {
+      found < log and fewest == @layout.compute_copies_to_merge(found)
+    }
 
     if @layout.log_blocks[log].is_empty() { continue }
-    copies = @layout.copies_needed(log)
+    copies = @layout.compute_copies_to_merge(log)
     if cheapest is none or copies < fewest { (cheapest, fewest) = (log, copies) }
   }
 

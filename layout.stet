@@ -29,6 +29,8 @@ type LogicalBlock<pages> {
   written: u8 = 0,  // How many of its sectors have ever been written.
 } where extent <= pages and written <= pages and pages <= 255
 
+// Here and elsewhere, `blocks` counts logical blocks. The chip needs `blocks + logs + 1` of its
+// own.
 pub type Layout<blocks, pages, logs> {
   logical_blocks: [LogicalBlock<pages>; blocks],
   pub readonly log_blocks: [LogBlock<pages>; logs],
@@ -134,10 +136,19 @@ pub fn Layout.find_in_logs<blocks, pages, logs>(self, sector: Size) -> (Size, Si
   none
 }
 
-// Checks a block that one table names, so that it can index another without the help of `is_valid`.
-fn on_card<blocks>(block: Size) -> Size {
+// Checks a logical block that a log names, so that it can be an index without the help of
+// `is_valid`, which a user's release can't see into.
+fn checked_block<blocks>(block: Size) -> Size {
   claim result == block and result < blocks
 
   if block >= blocks { panic("a table names a block that's outside the card") }
   block
+}
+
+// The same for a block of the chip, which a table names as a home.
+fn checked_home<chip_blocks>(home: u16) -> u16 {
+  claim result == home and result < chip_blocks
+
+  if home >= chip_blocks { panic("a table names a block that's outside the card") }
+  home
 }

@@ -123,7 +123,8 @@ spec fn Layout.counts_are_right<blocks, pages, logs>(self) -> Bool {
 
 // The copies that merging a log takes, going by what's been written and not by the layout's counts.
 // A log that has the start of a block needs the rest of it. Any other needs the whole of each block
-// that it has a sector of. Sectors that were never written are left out.
+// that it has a sector of. Sectors that were never written are left out. This is the check on
+// `compute_copies_to_merge` and on each merge, so it mustn't share their logic.
 pub spec fn Layout.copies_to_merge<blocks, pages, logs>(self, log: Size) -> Int {
   opaque
 
@@ -278,7 +279,9 @@ pub spec fn Layout.has_appended<blocks, pages, logs>(
     }
 }
 
-// Whether it's had no write since, and its chip hasn't been cleared of a wrong answer.
+// Whether each sector has the same latest write as before. Most claims only hold while the chip is
+// truthful, so this also says that if it's truthful now, it was then. A caller can then go on using
+// what it knew before.
 pub spec fn Layout.has_same_writes<blocks, pages, logs>(
   self,
   before: Layout<blocks, pages, logs>,
@@ -321,8 +324,8 @@ spec fn Layout.lists_block<blocks, pages, logs>(
 }
 
 // What the newest copy of a sector holds: its log page if it has one, or else its page at home.
-spec fn newest<blocks, pages>(
-  chip: Chip<blocks, pages>,
+spec fn newest<chip_blocks, pages>(
+  chip: Chip<chip_blocks, pages>,
   newer: LogPage?,
   home: u16,
   page: Int,

@@ -21,11 +21,12 @@ pub fn Layout.merge<blocks, pages, logs>(edit self, log: Size) -> Report {
     and (result.merge == :promoted) == (old @log_blocks)[log].can_be_promoted()
 
   block = @log_blocks[log].ordered_block() else return @gather(log)
-  @complete(log, on_card<blocks>(block))
+  @complete(log, checked_block<blocks>(block))
 }
 
-// How many pages would be copied if a log were merged now.
-pub fn Layout.copies_needed<blocks, pages, logs>(self, log: Size) -> Int {
+// How many pages would be copied if a log were merged now, going by the tables' counts. It's proved
+// against `copies_to_merge`, which defines that from what's been written, and never runs.
+pub fn Layout.compute_copies_to_merge<blocks, pages, logs>(self, log: Size) -> Int {
   require log < logs
   proved require @is_valid()
   claim if @chip.is_truthful { result == @copies_to_merge(log) }
@@ -34,7 +35,7 @@ pub fn Layout.copies_needed<blocks, pages, logs>(self, log: Size) -> Int {
   log_block = @log_blocks[log]
   if log_block.ordered_block() is some(block) {
     proof rest_of_block(self, log, block)
-    return Int(@logical_blocks[on_card<blocks>(block)].written) - log_block.size
+    return Int(@logical_blocks[checked_block<blocks>(block)].written) - log_block.size
   }
 
   var counted = BlockSet<blocks>.new(), copies = 0
@@ -47,7 +48,7 @@ pub fn Layout.copies_needed<blocks, pages, logs>(self, log: Size) -> Int {
 
     proof gathering_one_more_page(@latest, log_block, page)
     sector = log_block.sector_at(page) else continue
-    block = on_card<blocks>(sector / pages)
+    block = checked_block<blocks>(sector / pages)
     if not counted.has(block) { copies += @logical_blocks[block].written }
     counted.add(block)
   }
@@ -105,7 +106,7 @@ fn Layout.gather<blocks, pages, logs>(edit self, log: Size) -> Report {
 
     // Moving a block supersedes its other pages in this log, so no block is moved twice.
     sector = @log_blocks[log].sector_at(page) else continue
-    copies += @gather_block(on_card<blocks>(sector / pages))
+    copies += @gather_block(checked_block<blocks>(sector / pages))
     moved += 1
   }
 
@@ -276,8 +277,8 @@ fn Layout.take_from_logs<blocks, pages, logs>(edit self, block: Size) -> [LogPag
 
 // Copies each page in `first..end` from the log page that `newer` gives for it, or else from the
 // old home, if it's been programmed there. Returns the number of copies.
-fn copy_pages<blocks, pages>(
-  edit chip: Chip<blocks, pages>,
+fn copy_pages<chip_blocks, pages>(
+  edit chip: Chip<chip_blocks, pages>,
   newer: [LogPage?; pages],
   old_home: u16,
   new_home: u16,
@@ -288,9 +289,11 @@ fn copy_pages<blocks, pages>(
 ) -> u8 {
   require end <= pages <= 255
   proved require first <= end
-  proved require old_home < blocks and new_home < blocks and chip.is_erased_from(new_home, first)
+  proved require old_home < chip_blocks
+    and new_home < chip_blocks
+    and chip.is_erased_from(new_home, first)
   proved require every page in 0..pages {
-    if newer[page] is some(at) { at.home < blocks and at.page < pages }
+    if newer[page] is some(at) { at.home < chip_blocks and at.page < pages }
   }
 
   proved require old_home != new_home

@@ -11,7 +11,7 @@ part of layout
 // What a mount has found so far, apart from the homes of logical blocks that have been written.
 type Findings<blocks, pages, logs> {
   taken: BlockSet<blocks + logs + 1>,  // The blocks of the chip that have a role.
-  logs_in_use: BlockSet<logs>,
+  logs_found: BlockSet<logs>,          // The logs whose pages have been found.
 
   // A new home whose old one hasn't been erased. It's the spare until it's been finished.
   unfinished: Survey<blocks, pages, logs>? = none,
@@ -34,12 +34,12 @@ pub fn Layout.mount<blocks, pages, logs>(edit repair: Report) -> Layout<blocks, 
   var layout = Layout<blocks, pages, logs>.blank(Chip<blocks + logs + 1, pages>.unread())
   var findings = Findings<blocks, pages, logs> {
     taken: BlockSet<blocks + logs + 1>.new(),
-    logs_in_use: BlockSet<logs>.new(),
+    logs_found: BlockSet<logs>.new(),
   }
 
   for home in 0..blocks + logs + 1 {
     invariant layout.agrees_with(findings) and layout.has_searched(findings, home)
-    invariant questions() <= 2 * pages * (home + findings.others())
+    invariant questions() <= 2 * pages * (home + findings.non_home_count())
 
     layout.find_role(edit findings, u16(home))
   }
@@ -70,13 +70,13 @@ fn Layout.find_role<blocks, pages, logs>(
 
   claim questions() <= 4 * pages
   claim if succeeds {
-    questions() <= 2 * pages * (1 + findings.others() - (old findings).others())
+    questions() <= 2 * pages * (1 + findings.non_home_count() - (old findings).non_home_count())
   }
 
   found = survey<blocks, pages, logs>(edit @chip, home) else return
   @next_stamp = max(@next_stamp, stamp_after(found.newest))
   prove @agrees_with(findings)
-  if not found.is_in_position { return @place_other(edit findings, home, found) }
+  if not found.is_in_position { return @place_non_home(edit findings, home, found) }
 
   block = found.first.block
   if @logical_blocks[block].extent == 0 { return @place_home(edit findings, block, home, found) }
@@ -87,10 +87,10 @@ fn Layout.find_role<blocks, pages, logs>(
   prove @agrees_with(findings)
   if found.first.stamp < rival.first.stamp {
     @place_home(edit findings, block, home, found)
-    @place_other(edit findings, rival_home, rival)
+    @place_non_home(edit findings, rival_home, rival)
   } else {
     @place_home(edit findings, block, rival_home, rival)
-    @place_other(edit findings, home, found)
+    @place_non_home(edit findings, home, found)
   }
 }
 
@@ -123,7 +123,7 @@ fn Layout.take_back_home<blocks, pages, logs>(
   claim result <= blocks + logs and not findings.taken.has(result)
   claim @agrees_with(findings) and (old findings).has_only_taken(result, findings)
 
-  home = u16(on_card<blocks + logs + 1>(@logical_blocks[block].home))
+  home = checked_home<blocks + logs + 1>(@logical_blocks[block].home)
   findings.taken.remove(home)
   @logical_blocks[block] = LogicalBlock { home: 0 }
   @latest = proof_only(@latest.with_item_at(block, erased_pages<pages>()))
@@ -131,7 +131,7 @@ fn Layout.take_back_home<blocks, pages, logs>(
 }
 
 // Places a block that's in use, and isn't a logical block's home.
-fn Layout.place_other<blocks, pages, logs>(
+fn Layout.place_non_home<blocks, pages, logs>(
   edit self,
   edit findings: Findings<blocks, pages, logs>,
   home: u16,
@@ -144,14 +144,16 @@ fn Layout.place_other<blocks, pages, logs>(
     @agrees_with(findings) and findings.has_only_taken(home, old findings)
   }
 
-  claim if succeeds { findings.others() == (old findings).others() + 1 }
+  claim if succeeds {
+    findings.non_home_count() == (old findings).non_home_count() + 1
+  }
 
   findings.taken.add(home)
   was_being_promoted = found.is_in_position and found.extent == pages
   if found.log is some(log) and not was_being_promoted {
-    if findings.logs_in_use.has(log) { fail WrongCard {} }
-    findings.logs_in_use.add(log)
-    proof one_more_log(old findings.logs_in_use, findings.logs_in_use, log)
+    if findings.logs_found.has(log) { fail WrongCard {} }
+    findings.logs_found.add(log)
+    proof one_more_log(old findings.logs_found, findings.logs_found, log)
     @log_blocks[log].reset(home)
   } else {
     if not found.is_in_position or findings.unfinished is not none { fail WrongCard {} }
@@ -185,7 +187,7 @@ fn Layout.fill_other_roles<blocks, pages, logs>(
     invariant @agrees_while_filling(findings, filled_blocks: blocks, filled_logs: log)
     invariant @has_searched(findings, blocks + logs + 1)
 
-    if not findings.logs_in_use.has(log) {
+    if not findings.logs_found.has(log) {
       home = findings.take_erased(home)
       @log_blocks[log].reset(home)
     }
@@ -194,8 +196,9 @@ fn Layout.fill_other_roles<blocks, pages, logs>(
   if findings.unfinished is none { @spare = findings.take_erased(home) }
 }
 
-// Takes the first block from `first` on that has no role. There are as many blocks as roles, so
-// this never fails.
+// Takes the first block from `first` on that has no role. There are as many blocks as roles, so one
+// is always left, but no claim counts them. A panic after the loop would have to be proved out of
+// reach, so this refuses the card there instead.
 fn Findings.take_erased<blocks, pages, logs>(edit self, first: u16) -> u16 fails WrongCard {
   require blocks + logs + 1 <= 1 << 16
   claim if succeeds {

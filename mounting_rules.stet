@@ -68,7 +68,7 @@ spec fn Layout.has_home<blocks, pages, logs>(self, block: Size, filled: Int) -> 
 spec fn Findings.has_log<blocks, pages, logs>(self, log: Size, filled: Int) -> Bool {
   require log < logs
 
-  log < filled or @logs_in_use.has(log)
+  log < filled or @logs_found.has(log)
 }
 
 spec fn Findings.has_taken<blocks, pages, logs>(self, home: u16) -> Bool {
@@ -162,12 +162,12 @@ spec fn finished<blocks, pages, logs>(
   found.contents[..found.extent] + latest[found.extent..]
 }
 
-// How many blocks have been found that are in use and aren't homes. Only those make a mount read a
-// block twice.
-spec fn Findings.others<blocks, pages, logs>(self) -> Int {
+// How many blocks have been found that are in use and aren't a logical block's home: the logs, and
+// any unfinished move. Only those make a mount read a block twice.
+spec fn Findings.non_home_count<blocks, pages, logs>(self) -> Int {
   claim 0 <= result <= logs + 1
 
-  count_logs(@logs_in_use) + Int(@unfinished is not none)
+  count_logs(@logs_found) + Int(@unfinished is not none)
 }
 
 spec fn count_logs<logs>(set: BlockSet<logs>) -> Int {
