@@ -1,9 +1,10 @@
 // A flash layer for controllers that have too little RAM to remember where every page lives.
 //
-// A sector is one page long, and each run of `pages` sectors is a logical block. A logical block
+// A sector is one page long, and each `pages` sectors in a row are a logical block. A logical block
 // has a home on the chip, where each sector has its own position. A write that can't go there is
-// appended to one of a few log blocks, which are mapped page by page. Merging a log moves its
-// sectors back into position, and leaves it empty.
+// appended to one of a few log blocks, which are mapped page by page. A log is *ordered* while it
+// holds one block's first sectors, each in its own position, and nothing else. Any other log in use
+// is *shared*. Merging a log moves its sectors back into position, and leaves it empty.
 //
 // This file decides where each write goes, and which log is merged. layout.stet has the map,
 // and names the files that carry those decisions out.
@@ -20,9 +21,9 @@ import ./flash { Flash }
 import ./layout { Layout, cheapest_spoils_no_order, one_log_fewer, one_ordered_log_each }
 
 // How a log was merged.
-// - promoted: it had a whole block in order, and became that block's home.
-// - completed: it had the start of a block in order, and the rest was copied in after that.
-// - gathered: each block that had a sector in it was copied to a fresh block.
+// - promoted: it was ordered and full, and became its block's home.
+// - completed: it was ordered, and became its block's home once the rest had been copied in.
+// - gathered: it was shared, and each block that had a sector in it was copied to a fresh block.
 pub type Merge = promoted | completed | gathered
 
 // The work that a write caused, apart from programming its own page, or that a mount did.
@@ -112,20 +113,39 @@ pub spec fn Mapping.copies_to_merge<blocks, pages, logs>(self, log: Size) -> Int
   @layout.copies_to_merge(log)
 }
 
-// For claims: whether a log holds a block's first `count` sectors in order, and nothing else.
-pub spec fn Mapping.has_run<blocks, pages, logs>(self, log: Size, block: Int, count: Int) -> Bool {
-  log < logs and @layout.log_blocks[log].is_run_of(block, count)
+// For claims: whether a log is ordered, and has just a block's first `count` sectors.
+pub spec fn Mapping.is_ordered_up_to<blocks, pages, logs>(
+  self,
+  log: Size,
+  block: Int,
+  count: Int,
+) -> Bool {
+  log < logs and @layout.log_blocks[log].is_ordered_up_to(block, count)
 }
 
-// For claims: whether each log that was in order still is, unless it's now empty.
-pub spec fn Mapping.keeps_runs_of<blocks, pages, logs>(
+// For claims: whether each log that was ordered still is, unless it's now empty.
+pub spec fn Mapping.keeps_ordered_logs_of<blocks, pages, logs>(
   self,
   before: Mapping<blocks, pages, logs>,
 ) -> Bool {
   every log in 0..logs {
     was = before.layout.log_blocks[log]
-    if @is_in_use(log) and was.ordered_block() is some(block) { @has_run(log, block, was.size) }
+    if @is_in_use(log) and was.ordered_block() is some(block) {
+      @is_ordered_up_to(log, block, was.size)
+    }
   }
+}
+
+// These are earlier names for the two above, which users' own claims may still have.
+pub spec fn Mapping.has_run<blocks, pages, logs>(self, log: Size, block: Int, count: Int) -> Bool {
+  @is_ordered_up_to(log, block, count)
+}
+
+pub spec fn Mapping.keeps_runs_of<blocks, pages, logs>(
+  self,
+  before: Mapping<blocks, pages, logs>,
+) -> Bool {
+  @keeps_ordered_logs_of(before)
 }
 
 // For claims: whether a sector is the first of its block, has been written, and is at home.
@@ -280,28 +300,28 @@ pub fn Mapping.write<blocks, pages, logs>(edit self, sector: Int, contents: [u8]
     }
   }
 
-  // An overwrite of a block's first sector starts a log in order, unless it's in a log already.
+  // An overwrite of a block's first sector starts an ordered log, unless it's in a log already.
   claim if succeeds and @chip_is_truthful() and (old self).begins_a_rewrite(sector) {
-    any log in 0..logs { @has_run(log, sector / pages, 1) }
+    any log in 0..logs { @is_ordered_up_to(log, sector / pages, 1) }
   }
 
-  // The next sector of a log that's in order goes to that log, and the last one promotes it.
+  // The next sector of an ordered log goes to that log, and the last one promotes it.
   claim every log in 0..logs {
-    if succeeds and (old self).has_run(log, sector / pages, sector % pages) {
+    if succeeds and (old self).is_ordered_up_to(log, sector / pages, sector % pages) {
       if sector % pages == pages - 1 {
         result.merge == :promoted
       } else {
-        result.merge is none and @has_run(log, sector / pages, sector % pages + 1)
+        result.merge is none and @is_ordered_up_to(log, sector / pages, sector % pages + 1)
       }
     }
   }
 
-  // A log that's in order stays so, unless this write goes to it. It may be completed for that, but
-  // it's never gathered.
+  // An ordered log stays so, unless this write goes to it. It may be completed for that, but it's
+  // never gathered.
   claim every log in 0..logs {
     before = (old @layout).log_blocks[log]
     if succeeds and @chip_is_truthful() and before.ordered_block() is some(block) {
-      @has_run(log, block, before.size)
+      @is_ordered_up_to(log, block, before.size)
         or (Layout.append(log: log) called and result.merge != :gathered)
     }
   }
@@ -310,7 +330,7 @@ pub fn Mapping.write<blocks, pages, logs>(edit self, sector: Int, contents: [u8]
   claim every log in 0..logs {
     before = (old @layout).log_blocks[log]
     if succeeds and result.merge is none and before.ordered_block() is some(block) {
-      @has_run(log, block, before.size)
+      @is_ordered_up_to(log, block, before.size)
         or block == sector / pages
         or (before.size == 1 and sector % pages == 0)
     }
@@ -380,14 +400,14 @@ pub fn Mapping.clean_up<blocks, pages, logs>(edit self, limit: CopyLimit) -> Cle
     }
   }
 
-  // A log that's in order is never gathered, and if it isn't completed, its rewrite can go on.
+  // An ordered log is never gathered, and if it isn't completed, its rewrite can go on.
   claim before Layout<blocks, pages, logs>.merge(layout, merged) {
     if layout.chip.is_truthful and (old @layout).log_blocks[merged].ordered_block() is some(block) {
       layout.log_blocks[merged].ordered_block() == block
     }
   }
 
-  claim if @chip_is_truthful() { @keeps_runs_of(old self) }
+  claim if @chip_is_truthful() { @keeps_ordered_logs_of(old self) }
   claim terminates
 
   var emptied = 0, copies = 0, erasures = 0
@@ -400,7 +420,7 @@ pub fn Mapping.clean_up<blocks, pages, logs>(edit self, limit: CopyLimit) -> Cle
     invariant emptied == (old self).logs_in_use() - @logs_in_use()
     invariant if emptied == 0 { identical(self, old self) }
     invariant @layout.has_same_writes(old @layout)
-    invariant if @chip_is_truthful() { copies <= limit and @keeps_runs_of(old self) }
+    invariant if @chip_is_truthful() { copies <= limit and @keeps_ordered_logs_of(old self) }
 
     log = @cheapest_log() else break
     if @layout.compute_copies_to_merge(log) > limit - copies { break }
@@ -424,7 +444,7 @@ fn Mapping.check_request<blocks, pages, logs>(self, sector: Int, size: Size) fai
 }
 
 // Returns the ordered log of a sector's block, if the sector is its next one or is already in it.
-// The first keeps the log in order. The second opens it to any sector, as it can't be promoted now.
+// The first keeps the log ordered. The second makes it a shared one, as it can't be promoted now.
 fn Mapping.ordered_log_reaching<blocks, pages, logs>(self, sector: Size) -> Size? {
   require sector < blocks * pages
   claim if result is some(log) { log < logs }

@@ -19,7 +19,7 @@ fn numbers_in<blocks, pages, logs>(edit card: Card<blocks, pages, logs>, block: 
   numbers
 }
 
-fn starts_a_block_in_order(sectors: [Int], pages: Int) -> Bool {
+fn is_ordered(sectors: [Int], pages: Int) -> Bool {
   sectors.size > 0
     and sectors[0] % pages == 0
     and sectors == List.filled_by(sectors.size, page => sectors[0] + page)
@@ -51,7 +51,7 @@ fn inspect<blocks, pages, logs>(edit card: Card<blocks, pages, logs>, log: Size)
     fewest_copies += written_in(card.latest, block * pages, pages)
   }
 
-  if starts_a_block_in_order(sectors, pages) {
+  if is_ordered(sectors, pages) {
     to_complete = written_in(card.latest, sectors[0] + sectors.size, pages - sectors.size)
     fewest_copies = min(fewest_copies, to_complete)
   }
@@ -80,7 +80,7 @@ fn audit<blocks, pages, logs>(edit card: Card<blocks, pages, logs>, traffic: [In
 
     if report.merge == :promoted {
       filled = merged[0].sectors + [sector]
-      expect report.copies == 0 and filled.size == pages and starts_a_block_in_order(filled, pages)
+      expect report.copies == 0 and filled.size == pages and is_ordered(filled, pages)
     } else if merged is [chosen] {
       expect report.copies == chosen.fewest_copies
       expect before.all(log => log.fewest_copies >= report.copies and log.sectors.size > 0)
@@ -89,7 +89,7 @@ fn audit<blocks, pages, logs>(edit card: Card<blocks, pages, logs>, traffic: [In
     // No log that's been filled in perfect order is left to be merged some other way.
     for log in 0..logs {
       sectors = inspect(edit card, log).sectors
-      expect sectors.size < pages or not starts_a_block_in_order(sectors, pages)
+      expect sectors.size < pages or not is_ordered(sectors, pages)
     }
   }
 }

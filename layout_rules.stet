@@ -122,8 +122,8 @@ spec fn Layout.counts_are_right<blocks, pages, logs>(self) -> Bool {
 }
 
 // The copies that merging a log takes, going by what's been written and not by the layout's counts.
-// A log that has the start of a block needs the rest of it. Any other needs the whole of each block
-// that it has a sector of. Sectors that were never written are left out. This is the check on
+// An ordered log needs the rest of its block. A shared one needs the whole of each block that it
+// has a sector of. Sectors that were never written are left out. This is the check on
 // `compute_copies_to_merge` and on each merge, so it mustn't share their logic.
 pub spec fn Layout.copies_to_merge<blocks, pages, logs>(self, log: Size) -> Int {
   opaque

@@ -22,12 +22,12 @@ pub type LogBlock<pages> {
   pub readonly size: u8 = 0,  // How many pages have been programmed.
 
   // Whether its pages are the first sectors of one block, each in its own position.
-  is_in_order: Bool = false,
+  is_ordered: Bool = false,
   slots: [Slot; pages],
 }
   claim 0 < pages <= 255 and @size <= pages
   claim every page in Int(@size)..pages { @slots[page].sector == no_sector }
-  claim @is_in_order
+  claim @is_ordered
     == (@size > 0 and @slots[0].sector % pages == 0 and every page in 0..Int(@size) {
       @slots[page].sector != no_sector and @slots[page].sector == @slots[0].sector + page
     })
@@ -46,7 +46,7 @@ pub fn LogBlock.reset<pages>(edit self, home: u16) {
 
   @home = home
   @size = 0
-  @is_in_order = false
+  @is_ordered = false
   @slots.fill(empty_slot)
 }
 
@@ -54,37 +54,37 @@ pub fn LogBlock.is_empty<pages>(self) -> Bool { @size == 0 }
 
 pub fn LogBlock.is_full<pages>(self) -> Bool { @size >= pages }
 
-pub fn LogBlock.can_be_promoted<pages>(self) -> Bool { @is_in_order and @is_full() }
+pub fn LogBlock.can_be_promoted<pages>(self) -> Bool { @is_ordered and @is_full() }
 
-// Whether it's been started, has no order left to spoil, and isn't full.
+// Whether it's in use, and is neither ordered nor full.
 pub fn LogBlock.is_shared_with_room<pages>(self) -> Bool {
-  not (@is_empty() or @is_in_order or @is_full())
+  not (@is_empty() or @is_ordered or @is_full())
 }
 
 // Whether it holds a block's first sectors, each in its own position, and has had no other write.
-pub spec fn LogBlock.is_start_of<pages>(self, block: Int) -> Bool {
+pub spec fn LogBlock.is_ordered_for<pages>(self, block: Int) -> Bool {
   @size > 0 and every page in 0..Int(@size) { @sector_at(page) == block * pages + page }
 }
 
-// Whether it holds a block's first `count` sectors in order, and has had no other write.
-pub spec fn LogBlock.is_run_of<pages>(self, block: Int, count: Int) -> Bool {
+// Whether it's ordered, and has just a block's first `count` sectors.
+pub spec fn LogBlock.is_ordered_up_to<pages>(self, block: Int, count: Int) -> Bool {
   @ordered_block() == block and @size == count
 }
 
-// Whether it would be in order with this sector next.
+// Whether it would be ordered with this sector next.
 pub spec fn LogBlock.is_continued_by<pages>(self, sector: Int) -> Bool {
   @size == sector % pages and (@is_empty() or @ordered_block() == sector / pages)
 }
 
-// Returns the logical block whose first sectors this log holds in order, if it holds nothing else.
+// If it's ordered, returns the logical block whose first sectors it holds.
 pub fn LogBlock.ordered_block<pages>(self) -> Size? {
   require pages > 0
-  claim if result is some(block) { @is_start_of(block) }
+  claim if result is some(block) { @is_ordered_for(block) }
   claim every block: Size {
-    if @is_start_of(block) { result == block }
+    if @is_ordered_for(block) { result == block }
   }
 
-  if @is_in_order { Int(@slots[0].sector) / pages } else { none }
+  if @is_ordered { Int(@slots[0].sector) / pages } else { none }
 }
 
 // Returns the sector whose latest write is in a page, if there's one.
@@ -138,10 +138,10 @@ pub fn LogBlock.append<pages>(edit self, sector: Size) -> Size {
   if @is_full() { panic("a full log was appended to") }
 
   page = Int(@size)
-  @is_in_order = if page == 0 {
+  @is_ordered = if page == 0 {
     sector % pages == 0
   } else {
-    @is_in_order and sector == Int(@slots[0].sector) + page
+    @is_ordered and sector == Int(@slots[0].sector) + page
   }
 
   @slots[page].sector = u32(sector)
@@ -156,22 +156,22 @@ pub fn LogBlock.skip<pages>(edit self) {
 
   if @is_full() { panic("a full log was appended to") }
 
-  @is_in_order = false
+  @is_ordered = false
   @size += 1
 }
 
-// Records that a page's sector has a newer copy. The log is then out of order, since promoting it
-// would bring the old copy back.
+// Records that a page's sector has a newer copy. The log is then no longer ordered, since promoting
+// it would bring the old copy back.
 pub fn LogBlock.supersede<pages>(edit self, page: Size) {
   require page < pages
   proved require page < @size
-  claim @has_only_lost(old self) and not @is_in_order
+  claim @has_only_lost(old self) and not @is_ordered
   claim every other in 0..pages {
     @sector_at(other) == if other == page { none } else { (old self).sector_at(other) }
   }
 
   @slots[page].sector = no_sector
-  @is_in_order = false
+  @is_ordered = false
 }
 
 // Whether no page has a sector's latest write.
@@ -208,7 +208,7 @@ pub spec fn LogBlock.has_given_up<pages>(self, block: Int, before: LogBlock<page
 
 // Whether it's as it was before, but for any pages that have been superseded.
 pub spec fn LogBlock.has_only_lost<pages>(self, before: LogBlock<pages>) -> Bool {
-  @size == before.size and @home == before.home and (before.is_in_order or not @is_in_order)
+  @size == before.size and @home == before.home and (before.is_ordered or not @is_ordered)
 }
 
 // Supersedes each sector that it has of a block, and notes its page in `found`, by its position.

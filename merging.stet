@@ -56,7 +56,7 @@ pub fn Layout.compute_copies_to_merge<blocks, pages, logs>(self, log: Size) -> I
   copies
 }
 
-// Copies the rest of a block into the log that has its start, which then swaps roles with its home.
+// Copies the rest of a block into its ordered log, which then swaps roles with its home.
 inline fn Layout.complete<blocks, pages, logs>(edit self, log: Size, block: Size) -> Report {
   require log < logs, block < blocks
   proved require @log_blocks[log].ordered_block() == block, @is_valid()

@@ -83,7 +83,7 @@ pub fn rewrite_in_order(edit card: Card, block: Size, contents: [u8]) -> Report 
         and if position == pages {
           total.merge == :promoted
         } else {
-          any log in 0..logs { card.has_run(log, block, position) }
+          any log in 0..logs { card.is_ordered_up_to(log, block, position) }
         }
     }
 

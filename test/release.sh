@@ -20,6 +20,12 @@ import cards/hybridflash { Mapping, Report }
 import cards/hybridflash/flash { Flash, Geometry }
 import cards/hybridflash/simulated { SimulatedFlash }
 
+// A user's own claims can have these earlier names.
+pub proof fn earlier_names(card: Mapping<$blocks, $pages, $logs>, log: Size) {
+  claim if card.has_run(log, 0, 1) { card.is_in_use(log) }
+  claim card.keeps_runs_of(card)
+}
+
 fn main() {
   geometry = Geometry { blocks: $((blocks + logs + 1)), pages_per_block: $pages, page_size: 1 }
   var chip = SimulatedFlash(geometry), buffer = [u8(0)], repair = Report {}

@@ -83,7 +83,7 @@ test "two blocks can be rewritten in order at the same time" {
   expect card.reads_back()
 }
 
-test "scattered writes don't spoil a log that's in order" {
+test "scattered writes don't spoil an ordered log" {
   var card = full_card()
   card.absorb([7, 4, 13, 5, 7, 6, 2])
   expect card.write(7) == promoted
@@ -97,7 +97,7 @@ test "a rewrite stays in its log when it passes the end of what was written" {
   expect card.reads_back()
 }
 
-test "a log that has the start of a block is completed, with sectors from home and other logs" {
+test "an ordered log is completed, with sectors from home and other logs" {
   var card = full_card()
   card.absorb([4, 5, 7, 9, 9, 9])
   expect card.write(1) == completed(copies: 2)

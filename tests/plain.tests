@@ -13,7 +13,7 @@ pub fn Plain.write(edit self, sector: Int) -> Report {
   block = sector / @pages
   position = sector % @pages
   fits_at_home = not @sectors_of(block)[position..].any(later => @written.has(later))
-  own_log = @logs.find_where(log => @block_in_order(log) == block and position <= log.size)
+  own_log = @logs.find_where(log => @ordered_block(log) == block and position <= log.size)
   if own_log is none and fits_at_home {
     @written.add(sector)
     return Report {}
@@ -115,7 +115,7 @@ fn Plain.cheapest_log(self) -> Size {
 
 fn Plain.other_log(self, sector: Int) -> Size? {
   empty = @logs.find_where(log => log.is_empty())
-  open = @logs.find_where(log => 0 < log.size < @pages and @block_in_order(log) is none)
+  open = @logs.find_where(log => 0 < log.size < @pages and @ordered_block(log) is none)
   is_logged = @logs.any(log => log.has(Page { sector }))
   just_begun = @logs.find_where(log => log.size == 1)
   if sector % @pages != 0 { return open else empty }
@@ -126,10 +126,10 @@ fn Plain.sectors_of(self, block: Int) -> List<Int> {
   List.filled_by(@pages, position => block * @pages + position)
 }
 
-fn Plain.block_in_order(self, log: [Page]) -> Int? {
+fn Plain.ordered_block(self, log: [Page]) -> Int? {
   block = (try log.first()).sector / @pages
-  in_order = log.map(page => page.sector) == @sectors_of(block)[..log.size]
-  if in_order { block } else { none }
+  is_ordered = log.map(page => page.sector) == @sectors_of(block)[..log.size]
+  if is_ordered { block } else { none }
 }
 
 fn Plain.blocks_in(self, log: [Page]) -> Set<Int> {
@@ -140,7 +140,7 @@ fn Plain.report_for(self, log: [Page]) -> Report {
   blocks = @blocks_in(log)
   to_move =
     blocks.keys().flat_map(block => @sectors_of(block)).filter(sector => @written.has(sector))
-  if @block_in_order(log) is none {
+  if @ordered_block(log) is none {
     return Report { merge: :gathered, copies: to_move.size, erasures: blocks.size + 1 }
   }
 
