@@ -9,6 +9,18 @@ pub const sector_size = 4
 // What a sector holds if it has never been written.
 pub const erased: u32 = 0xffff_ffff
 
+pub const promoted = Report { merge: :promoted, copies: 0, erasures: 1 }
+
+pub fn completed(copies: Int) -> Report { Report { merge: :completed, copies, erasures: 1 } }
+
+pub fn gathered(copies: Int, erasures: Int) -> Report {
+  Report { merge: :gathered, copies, erasures }
+}
+
+pub fn blank_chip(blocks: Size, pages: Size, page_size: Size = sector_size) -> SimulatedFlash {
+  SimulatedFlash(Geometry { blocks, pages_per_block: pages, page_size })
+}
+
 pub type Card<blocks, pages, logs> {
   pub chip: SimulatedFlash,
   pub mapping: Mapping<blocks, pages, logs>,
@@ -17,8 +29,7 @@ pub type Card<blocks, pages, logs> {
 }
 
 pub fn Card.new<blocks, pages, logs>() -> Card<blocks, pages, logs> {
-  geometry = Geometry { blocks: blocks + logs + 1, pages_per_block: pages, page_size: sector_size }
-  var chip = SimulatedFlash(geometry)
+  var chip = blank_chip(blocks + logs + 1, pages)
   mapping = with Flash = edit chip { Mapping<blocks, pages, logs>.format() }
   Card { chip, mapping, latest: List.filled(blocks * pages, erased) }
 }
@@ -29,19 +40,22 @@ pub fn full_card() -> Card<4, 4, 2> {
   card
 }
 
+fn Card.work_since<blocks, pages, logs>(self, before: Work) -> Work {
+  Work {
+    programs: @chip.work.programs - before.programs,
+    copies: @chip.work.copies - before.copies,
+    erasures: @chip.work.erasures - before.erasures,
+  }
+}
+
 // Restores the power and mounts the card, and expects the report to match the chip's work.
 pub fn Card.mount<blocks, pages, logs>(edit self) -> Report {
   @chip.restore_power()
   before = @chip.work
   var repair = Report { copies: -1 }
   @mapping = with Flash = edit @chip { Mapping<blocks, pages, logs>.mount(edit repair) }
-  expect repair.copies <= pages and repair.erasures <= 2
-  expect @chip.work == Work {
-    programs: before.programs,
-    copies: before.copies + repair.copies,
-    erasures: before.erasures + repair.erasures,
-  }
-
+  expect repair.copies < pages and repair.erasures <= 1
+  expect @work_since(before) == Work { copies: repair.copies, erasures: repair.erasures }
   repair
 }
 
@@ -98,12 +112,8 @@ pub fn Card.write<blocks, pages, logs>(edit self, sector: Int) -> Report {
 
   before = @chip.work
   report = with Flash = edit @chip { @mapping.write(sector, number.le_bytes()) }
-  expect @chip.work == Work {
-    programs: before.programs + 1,
-    copies: before.copies + report.copies,
-    erasures: before.erasures + report.erasures,
-  }
-
+  expect @work_since(before)
+    == Work { programs: 1, copies: report.copies, erasures: report.erasures }
   report
 }
 
@@ -112,12 +122,7 @@ pub fn Card.clean_up<blocks, pages, logs>(edit self, limit: Int) -> Cleanup {
   before = @chip.work
   report = with Flash = edit @chip { @mapping.clean_up(limit) }
   expect report.copies <= limit and @reads_back()
-  expect @chip.work == Work {
-    programs: before.programs,
-    copies: before.copies + report.copies,
-    erasures: before.erasures + report.erasures,
-  }
-
+  expect @work_since(before) == Work { copies: report.copies, erasures: report.erasures }
   report
 }
 

@@ -3,9 +3,7 @@
 
 import random
 import ../hybridflash { Cleanup, Report }
-import ./card { Card, erased, full_card }
-
-const promoted = Report { merge: :promoted, copies: 0, erasures: 1 }
+import ./card { Card, erased, full_card, promoted }
 
 test "a card with empty logs is left alone" {
   var card = Card<4, 4, 2>.new()

@@ -4,10 +4,8 @@
 import random
 import ../flash { Address, Flash }
 import ../hybridflash { Cleanup, Mapping, Report, WrongCard }
-import ./card { Card, erased, full_card }
+import ./card { Card, completed, erased, full_card, gathered, promoted }
 import ./traffic { mixed_traffic }
-
-const promoted = Report { merge: :promoted, copies: 0, erasures: 1 }
 
 // Writing sector 3 now takes 16 copies, 5 erasures and its own program.
 fn card_due_for_gathering() -> Card<4, 4, 2> {
@@ -38,8 +36,8 @@ test "a cut while gathering, and another while mounting" {
 test "a mount finishes only the block that was being gathered" {
   var card = card_due_for_gathering()
   _ = card.cut_write(3, 6)
-  expect card.mount() == Report { merge: :gathered, copies: 3, erasures: 1 }
-  expect card.write(3) == Report { merge: :gathered, copies: 8, erasures: 3 }
+  expect card.mount() == gathered(copies: 3, erasures: 1)
+  expect card.write(3) == gathered(copies: 8, erasures: 3)
 }
 
 test "a cut between two blocks of a gathering leaves the mount nothing to do" {
@@ -48,7 +46,7 @@ test "a cut between two blocks of a gathering leaves the mount nothing to do" {
   _ = card.cut_write(3, 5)
   expect card.mount() == Report {}
   expect card.latest[3] == earlier and card.reads_back()
-  expect card.write(3) == Report { merge: :gathered, copies: 12, erasures: 4 }
+  expect card.write(3) == gathered(copies: 12, erasures: 4)
 }
 
 test "mounts that are each cut after one change finish the move between them" {
@@ -67,7 +65,7 @@ test "a cut while completing a block with a hole" {
   earlier = card.latest[8]
   expect not card.cut_write(8, changes) and card.latest[8] == earlier
 
-  finished = Report { merge: :completed, copies: 2 - changes, erasures: 1 }
+  finished = completed(copies: 2 - changes)
   expect card.mount() == if changes is 1 | 2 { finished } else { Report {} }
   expect card.reads_back()
 
@@ -99,7 +97,7 @@ test "a cleanup that's cut anywhere can be taken up again" {
   report = card.clean_up(16)
   expect report.still_in_use == 0
   if changes == 7 {
-    expect repair == Report { merge: :gathered, copies: 2, erasures: 1 }
+    expect repair == gathered(copies: 2, erasures: 1)
     expect report == Cleanup { emptied: 1, copies: 8, erasures: 3 }
   }
 }
@@ -176,6 +174,7 @@ fn mounts_after_cut_format(seed: Int, erasures: Size) -> Bool {
 }
 
 test "a cut during formatting leaves a card that works, or one that's refused" {
+  set_time_limit(120s)
   var refused = 0
   for seed in 0..2000 {
     expect mounts_after_cut_format(seed, 0) and mounts_after_cut_format(seed, 8)

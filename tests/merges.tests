@@ -2,13 +2,7 @@
 // sectors 4 to 7.
 
 import ../hybridflash { Report }
-import ./card { Card, full_card }
-
-const promoted = Report { merge: :promoted, copies: 0, erasures: 1 }
-
-fn completed(copies: Int) -> Report { Report { merge: :completed, copies, erasures: 1 } }
-
-fn gathered(copies: Int, erasures: Int) -> Report { Report { merge: :gathered, copies, erasures } }
+import ./card { Card, completed, full_card, gathered, promoted }
 
 test "the logs absorb overwrites of any blocks until they're full" {
   var card = full_card()

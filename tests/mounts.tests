@@ -1,15 +1,8 @@
 // Mounting after a stop between calls, and the chips that are refused.
 
-import ../flash { Address, Flash, Geometry }
+import ../flash { Address, Flash }
 import ../hybridflash { Mapping, Report, WrongCard, WrongChip }
-import ../simulated { SimulatedFlash }
-import ./card { Card, full_card, sector_size }
-
-const promoted = Report { merge: :promoted, copies: 0, erasures: 1 }
-
-fn chip_of(blocks: Size) -> SimulatedFlash {
-  SimulatedFlash(Geometry { blocks, pages_per_block: 4, page_size: sector_size })
-}
+import ./card { Card, blank_chip, completed, full_card, promoted, sector_size }
 
 test "a rewrite goes on after a mount" {
   var card = full_card()
@@ -33,7 +26,7 @@ test "a tie falls as it would have without the mount" {
   card.absorb([0, 4])
   expect card.write(8).merge == :completed
   card.restart()
-  expect card.write(12) == Report { merge: :completed, copies: 3, erasures: 1 }
+  expect card.write(12) == completed(copies: 3)
   card.absorb([5, 6])
   expect card.write(7) == promoted and card.reads_back()
 }
@@ -52,7 +45,7 @@ test "an old copy stays dead, however long its log is left alone" {
 
 test "a new chip mounts as a blank card" {
   var card = Card<4, 4, 2>.new()
-  card.chip = chip_of(7)
+  card.chip = blank_chip(7, 4)
   card.restart()
   expect card.reads_back() and card.mapping.sector_size == sector_size
   card.fill()
@@ -77,7 +70,7 @@ test "a sector of erased bytes hides its earlier contents after a mount" {
 
 test "a mount with other sizes is refused, and changes nothing" {
   var card = Card<4, 4, 2>.new(), repair = Report {}
-  card.chip = chip_of(9)
+  card.chip = blank_chip(9, 4)
   with Flash = edit card.chip { card.mapping = Mapping<4, 4, 2>.format() }
   card.fill()
   with Flash = edit card.chip {
@@ -116,7 +109,7 @@ test "a mount with too few blocks to reach any write gives a blank card, and cha
 }
 
 test "one page that something else wrote is enough for a refusal, wherever it is" {
-  var chip = chip_of(7), repair = Report {}
+  var chip = blank_chip(7, 4), repair = Report {}
   byte: u8 = each(0, 0xff, 1)
   address = Address { block: each(0..7), page: each(0..4) }
   with Flash = edit chip {

@@ -1,11 +1,11 @@
-// Mounting a chip that holds or answers what no card would, and what mounting asks of a chip.
+// Chips that hold or answer what no card would, and what mounting asks of a chip.
 
 import random
 import ../flash { Address, Flash, Geometry, Spare }
 import ../hybridflash { Mapping, Report, WrongCard }
 import ../simulated { SimulatedFlash }
 import ../tag { LogEntry, Tag }
-import ./card { Card, sector_size }
+import ./card { Card, blank_chip, sector_size }
 import ./traffic { mixed_traffic }
 
 fn at_home(stamp: u8, block: u16) -> Tag { Tag { stamp, block } }
@@ -16,7 +16,7 @@ fn in_log(stamp: u8, log: u16, sector: u8) -> Tag {
 
 // Makes a chip whose first blocks have these tags in their first pages. A none is skipped.
 fn forged(blocks: [List<Tag?>]) -> SimulatedFlash {
-  var chip = SimulatedFlash(Geometry { blocks: 7, pages_per_block: 4, page_size: sector_size })
+  var chip = blank_chip(7, 4)
   with Flash = edit chip {
     for block, tags in blocks {
       for page, held in tags {
@@ -101,7 +101,7 @@ test "a chip that lies can't make a mount panic, or the card that it gives" (see
         {
           var mapping = Mapping<4, 4, 2>.mount(edit repair)
           accepted += 1
-          expect repair.copies <= 4 and repair.erasures <= 2
+          expect repair.copies < 4 and repair.erasures <= 1
           for other in mixed_traffic(seed, 4, 4, 30) {
             expect mapping.write(other, buffer).copies <= 16
             mapping.read(other, edit buffer)
@@ -116,6 +116,27 @@ test "a chip that lies can't make a mount panic, or the card that it gives" (see
   }
 
   expect 0 < accepted < 200
+}
+
+// Passes each call on to a chip, but says that no page has been programmed.
+type LostMarks {}
+
+LostMarks is Flash {
+  forward geometry, read, read_spare, program, copy_page, erase
+
+  fn is_programmed(self, _address: Address) -> Bool { false }
+}
+
+test "a chip that has lost its marks can't make a write panic"
+    with Flash = blank_chip(4, 4, page_size: 2) {
+  with Flash = LostMarks {} {
+    var mapping = Mapping<2, 4, 1>.format()
+
+    // Each sector keeps leaving the log, and then seems never to have been written.
+    for step in 0..4000 {
+      expect mapping.write(if step % 8 < 4 { 1 } else { 5 }, [1, 2]).copies <= 2
+    }
+  }
 }
 
 // Passes each call on to a chip, and counts it.
@@ -158,7 +179,7 @@ Counter is Flash {
 
 test "mounting a full card of 65,536 sectors takes at most 150,000 calls" {
   var card = Card<1024, 64, 8>.new(), counter = Counter {}, repair = Report {}
-  card.chip = SimulatedFlash(Geometry { blocks: 1040, pages_per_block: 64, page_size: sector_size })
+  card.chip = blank_chip(1040, 64)
   card.fill()
 
   // Every log is then nearly full, and looks like a second home for its block.

@@ -1,16 +1,11 @@
 // Formatting, reading and writing, and the requests that are refused.
 
-import ../flash { Address, Flash, Geometry }
+import ../flash { Flash }
 import ../hybridflash { Mapping, Report, WrongChip }
-import ../simulated { SimulatedFlash }
-import ./card { Card, sector_size }
-
-fn chip_of(blocks: Size, pages_per_block: Size) -> SimulatedFlash {
-  SimulatedFlash(Geometry { blocks, pages_per_block, page_size: 2 })
-}
+import ./card { Card, blank_chip, sector_size }
 
 test "a chip that doesn't fit is refused before it's erased" {
-  var chip = each(chip_of(6, 4), chip_of(7, 3), chip_of(7, 8))
+  var chip = each(blank_chip(6, 4), blank_chip(7, 3), blank_chip(7, 8))
   with Flash = edit chip {
     expect Mapping<4, 4, 2>.format() fails WrongChip { blocks_needed: 7, pages_needed: 4 }
   }
@@ -19,7 +14,7 @@ test "a chip that doesn't fit is refused before it's erased" {
 }
 
 test "formatting blanks a used card, and leaves the chip's other blocks alone" {
-  var chip = chip_of(8, 4), buffer = [u8(0); 2]
+  var chip = blank_chip(8, 4, page_size: 2), buffer = [u8(0); 2]
   with Flash = edit chip {
     for _ in 0..2 {
       var mapping = Mapping<4, 4, 2>.format()
@@ -73,7 +68,8 @@ test "a request that's wrong twice is refused for its sector" {
   ]
 }
 
-test "a report, a wrong chip and a wrong card can be shown" with Flash = chip_of(19, 4) {
+test "a report, a wrong chip and a wrong card can be shown"
+    with Flash = blank_chip(19, 4, page_size: 2) {
   var mapping = Mapping<4, 4, 2>.format(), repair = Report {}, refusals = List<Text>()
   expect "{mapping.write(0, [1, 2])}" == "no merge"
 
@@ -85,31 +81,12 @@ test "a report, a wrong chip and a wrong card can be shown" with Flash = chip_of
   ]
 }
 
-test "a sector of erased bytes is a write like any other" with Flash = chip_of(4, 4) {
+test "a sector of erased bytes is a write like any other"
+    with Flash = blank_chip(4, 4, page_size: 2) {
   var mapping = Mapping<2, 4, 1>.format(), buffer = [u8(0); 2]
   _ = mapping.write(1, [1, 2])
   _ = mapping.write(1, [0xff, 0xff])
   for _ in 0..20 { _ = mapping.write(2, [3, 4]) }
   mapping.read(1, edit buffer)
   expect buffer == [0xff, 0xff]
-}
-
-// Passes each call on to a chip, but says that no page has been programmed.
-type LostMarks {}
-
-LostMarks is Flash {
-  forward geometry, read, read_spare, program, copy_page, erase
-
-  fn is_programmed(self, _address: Address) -> Bool { false }
-}
-
-test "a chip that has lost its marks can't make a write panic" with Flash = chip_of(4, 4) {
-  with Flash = LostMarks {} {
-    var mapping = Mapping<2, 4, 1>.format()
-
-    // Each sector keeps leaving the log, and then seems never to have been written.
-    for step in 0..4000 {
-      expect mapping.write(if step % 8 < 4 { 1 } else { 5 }, [1, 2]).copies <= 2
-    }
-  }
 }
