@@ -5,7 +5,7 @@
 import random
 import ./flash { Address }
 import ./tests/card { Card, erased }
-import ./tests/traffic { mixed_traffic }
+import ./tests/traffic { every_sequence, mixed_traffic }
 
 // The numbers that are stored in a block's pages, up to the first page that's erased.
 fn numbers_in<blocks, pages, logs>(edit card: Card<blocks, pages, logs>, block: Size) -> List<u32> {
@@ -123,12 +123,16 @@ fn audit_cleanup<blocks, pages, logs>(edit card: Card<blocks, pages, logs>, limi
   }
 }
 
+fn card_after<blocks, pages, logs>(writes: [Int]) -> Card<blocks, pages, logs> {
+  var card = Card<blocks, pages, logs>.new()
+  for sector in writes { _ = card.write(sector) }
+  card
+}
+
 fn audit_every_sequence<blocks, pages, logs>(setup: [Int], length: Int) {
-  sectors = blocks * pages
-  for code in 0..sectors.pow(length) {
-    var card = Card<blocks, pages, logs>.new()
-    for sector in setup { _ = card.write(sector) }
-    audit(edit card, List.filled_by(length, step => code / sectors.pow(step) % sectors))
+  for steps in every_sequence(blocks * pages, length) {
+    var card = card_after<blocks, pages, logs>(setup)
+    audit(edit card, steps)
   }
 }
 
@@ -151,11 +155,9 @@ test "mixed traffic passes the audit" (seed: Int) {
 test "every cleanup after every 5 writes to a card that's blank, full, or has gaps" {
   set_time_limit(120s)
   setup: List<Int> = each([], [0, 1, 2, 3, 4, 5], [2, 3, 5])
-  for code in 0..6.pow(5) {
-    steps = List.filled_by(5, step => code / 6.pow(step) % 6)
+  for steps in every_sequence(6, 5) {
     for limit in 0..=6 {
-      var card = Card<2, 3, 2>.new()
-      for sector in setup + steps { _ = card.write(sector) }
+      var card = card_after<2, 3, 2>(setup + steps)
       audit_cleanup(edit card, limit)
       card.restart()
       expect card.reads_back()
@@ -174,9 +176,7 @@ test "mixed traffic passes the audit between cleanups" (seed: Int) {
 // Each step writes a sector. One of them is cut, after each number of its changes in turn.
 fn audit_every_cut<blocks, pages, logs>(setup: [Int], steps: [Int], cut_step: Size) {
   for changes in 1..=pages * pages + pages + 2 {
-    var card = Card<blocks, pages, logs>.new()
-    for sector in setup + steps[..cut_step] { _ = card.write(sector) }
-
+    var card = card_after<blocks, pages, logs>(setup + steps[..cut_step])
     was_whole = card.cut_write(steps[cut_step], changes)
     _ = card.mount()
     expect card.reads_back()
@@ -190,8 +190,7 @@ fn audit_every_cut<blocks, pages, logs>(setup: [Int], steps: [Int], cut_step: Si
 test "every cut in every 5 writes to a card that's full, or has gaps" {
   set_time_limit(120s)
   setup: List<Int> = each([0, 1, 2, 3, 4, 5], [1, 3, 5])
-  for code in 0..6.pow(5) {
-    steps = List.filled_by(5, step => code / 6.pow(step) % 6)
+  for steps in every_sequence(6, 5) {
     for cut_step in 0..5 { audit_every_cut<2, 3, 2>(setup, steps, cut_step) }
   }
 }
@@ -208,12 +207,9 @@ test "mixed traffic passes the audit between cuts" (seed: Int) {
 test "every cut in the cleanup after every 5 writes to a card that's full, or has gaps" {
   set_time_limit(120s)
   setup: List<Int> = each([0, 1, 2, 3, 4, 5], [1, 3, 5])
-  for code in 0..6.pow(5) {
-    steps = List.filled_by(5, step => code / 6.pow(step) % 6)
+  for steps in every_sequence(6, 5) {
     for changes in 1..=10 {
-      var card = Card<2, 3, 2>.new()
-      for sector in setup + steps { _ = card.write(sector) }
-
+      var card = card_after<2, 3, 2>(setup + steps)
       was_whole = card.cut_clean_up(6, changes)
       _ = card.mount()
       expect card.reads_back()

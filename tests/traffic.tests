@@ -27,3 +27,12 @@ pub fn mixed_traffic(seed: Int, blocks: Int, pages: Int, count: Size) -> List<In
 
   traffic
 }
+
+// Every sequence of `length` writes to a card that has this many sectors.
+pub fn every_sequence(sectors: Int, length: Size) -> List<List<Int>> {
+  List.filled_by(sectors.pow(length), code => {
+    List.filled_by(length, step => code / sectors.pow(step) % sectors)
+  })
+}
+
+expect every_sequence(2, 2) == [[0, 0], [1, 0], [0, 1], [1, 1]]
