@@ -31,20 +31,10 @@ done
 release_and_run -DIN_A_STATIC
 
 # This has the same driver, and a card in a local variable.
-cat > firmware.stet <<END
-import cards/hybridflash { Mapping, Refusal, Report, WrongCard, WrongChip }
-import cards/hybridflash/flash { Flash }
-import ./driver { Driver }
-
-// Mounts the card, writes a sector and reads it back.
-export fn store(sector: Int, edit buffer: [u8]) fails WrongChip | WrongCard | Refusal {
-  with Flash = Driver {} {
-    var repair = Report {}
-    var card = Mapping<1024, 64, 8>.mount(edit repair)
-    _ = card.write(sector, buffer)
-    card.read(sector, edit buffer)
-  }
-}
-END
+{
+  echo 'import cards/hybridflash/flash { Flash }'
+  echo 'import ./driver { Driver }'
+  "$package/test/memory/store.sh" cards/hybridflash 'Mapping<1024, 64, 8>' 'Driver {}'
+} > firmware.stet
 
 release_and_run
