@@ -24,9 +24,7 @@ release_and_run() {
 
 # This is README.md's example, whose card C keeps.
 rm -f firmware.tests
-for file in driver.stet firmware.stet; do
-  sed -n "/^\`\`\`stet file=$file\$/,/^\`\`\`\$/p" "$package/README.md" | sed '1d;$d' > $file
-done
+for file in driver.stet firmware.stet; do "$package/test/readme/extract.sh" $file > $file; done
 
 release_and_run -DIN_A_STATIC
 
