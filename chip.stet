@@ -65,17 +65,6 @@ pub spec fn Chip.at<chip_blocks, pages>(self, block: Int, page: Int) -> Contents
   if 0 <= block < chip_blocks and 0 <= page < pages { @contents[block][page] } else { none }
 }
 
-// The model's contents, with one page changed.
-spec fn Chip.contents_with<chip_blocks, pages>(
-  self,
-  address: Address,
-  held: Contents,
-) -> [[Contents; pages]; chip_blocks] {
-  require address.block < chip_blocks, address.page < pages
-
-  @contents.with_item_at(address.block, @contents[address.block].with_item_at(address.page, held))
-}
-
 // Whether a page, and all that come after it in its block, are erased.
 pub spec fn Chip.is_erased_from<chip_blocks, pages>(self, block: Int, first: Int) -> Bool {
   every page in first..pages { @at(block, page) is none }
@@ -162,7 +151,7 @@ pub fn Chip.discover<chip_blocks, pages>(edit self, address: Address) -> Bool {
   claim @is_truthful == old @is_truthful
 
   answer = Flash.is_programmed(address)
-  @contents = proof_only(@contents_with(address, if answer { unseen } else { none }))
+  @note_page(address, proof_only(if answer { unseen } else { none }))
   answer
 }
 
@@ -194,7 +183,7 @@ pub fn Chip.program<chip_blocks, pages>(edit self, address: Address, contents: [
   claim @has_only_changed(address.block, address.page, address.page + 1, old self)
 
   Flash.program(address, contents, spare)
-  @contents = proof_only(@contents_with(address, contents))
+  @note_page(address, proof_only(contents))
 }
 
 // The source can only be erased if the chip has given a wrong answer. The target is used up even
@@ -214,7 +203,7 @@ pub fn Chip.copy_page<chip_blocks, pages>(
   claim @is_truthful == old @is_truthful
 
   Flash.copy_page(source, target, spare)
-  @contents = proof_only(@contents_with(target, @at(source.block, source.page) else unseen))
+  @note_page(target, proof_only(@at(source.block, source.page) else unseen))
 }
 
 pub fn Chip.erase<chip_blocks, pages>(edit self, block: Size) {
@@ -225,4 +214,19 @@ pub fn Chip.erase<chip_blocks, pages>(edit self, block: Size) {
 
   Flash.erase(block)
   @contents = proof_only(@contents.with_item_at(block, erased_pages<pages>()))
+}
+
+// Changes one page of the model.
+inline fn Chip.note_page<chip_blocks, pages>(
+  edit self,
+  address: Address,
+  held: ProofOnly<Contents>,
+) {
+  proved require address.block < chip_blocks and address.page < pages
+
+  // A proof's lists can be of any size, but those in an array can't.
+  proved require (held else unseen).size <= Size.max_items()
+
+  spec block: [Contents; pages] = @contents[address.block].with_item_at(address.page, held)
+  @contents = proof_only(@contents.with_item_at(address.block, block))
 }
