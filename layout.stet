@@ -54,14 +54,7 @@ pub fn Layout.format<blocks, pages, logs>() -> Layout<blocks, pages, logs> {
   claim every log in 0..logs { result.log_blocks[log].is_empty() }
 
   var layout = Layout<blocks, pages, logs>.blank(Chip<blocks + logs + 1, pages>.format())
-  for block, edit logical in layout.logical_blocks {
-    invariant every other in 0..blocks {
-      layout.logical_blocks[other]
-        == LogicalBlock<pages> { home: if other < block { u16(other) } else { 0 } }
-    }
-
-    logical.home = u16(block)
-  }
+  for block, edit logical in layout.logical_blocks { logical.home = u16(block) }
 
   for log in 0..logs {
     layout.log_blocks[log] = LogBlock<pages>.new(u16(blocks + log))

@@ -450,6 +450,8 @@ proof fn log_write_keeps_latest<blocks, pages, logs>(
 
   joins_a_log(before, after, log, sector)
   prove if after.chip.is_truthful { after.logs_have_latest() }
+
+  // No home has changed, and the one sector whose latest write has is now in a log.
   prove if after.chip.is_truthful { after.homes_have_the_rest() }
 }
 
